@@ -3,10 +3,26 @@
 pub module
 
 import ./history
+import ./jobs
+import ./scheduler
 
-pub type Spare = history.Spare
+pub type Scheduler = scheduler.Scheduler
 
-pub type JobCount = history.JobCount
-
+// What a caller declares.
+pub type Task = jobs.Task
 pub type Promise = history.Promise
+
+// What the scheduler reports.
+pub type Event = jobs.Event
+pub type Run = jobs.Run
+pub type Outcome = jobs.Outcome
+pub type Job = jobs.Job
 pub type History = history.History
+
+// The ranges of their numbers.
+pub const max_time = jobs.max_time
+
+pub type Time = jobs.Time
+pub type Span = jobs.Span
+pub type JobCount = history.JobCount
+pub type Spare = history.Spare

@@ -1,0 +1,92 @@
+fn task(hits: Int, window: Int, period: Int, cost: Int) -> Task {
+  Task.new(Promise { hits, window }, period, cost)
+}
+
+fn events(edit plow: Scheduler, until: Time) -> List<Event> {
+  var all = List<Event>()
+  while plow.step(until) is some(event) { all.push(event) }
+  all
+}
+
+// Who has the processor in each tick: a for the first task, b for the second, or a dot for nobody.
+fn timeline(tasks: [Task], until: Time) -> Text {
+  var plow = Scheduler.new(tasks), ticks = List.filled(until, u8('.'))
+  for event in events(edit plow, until) {
+    if event is :ran(run) { ticks[run.start..run.end].fill("abcdef"[run.job.task]) }
+  }
+
+  ticks.utf8_lossy()
+}
+
+// Each outcome, as its task's letter, + for a hit or - for a miss, and its time.
+fn outcomes(tasks: [Task], until: Time) -> Text {
+  var plow = Scheduler.new(tasks), words = List<Text>()
+  for event in events(edit plow, until) {
+    :settled(outcome) = event else continue
+    mark = if outcome.is_hit() { "+" } else { "-" }
+    words.push("{Char("abcdef"[outcome.job.task])}{mark}{outcome.time}")
+  }
+
+  words.join(" ")
+}
+
+test "a lone task runs at each release, and the processor rests between" {
+  tasks = [Task { ..task(1, 1, 4, 2), start: 1 }]
+  expect timeline(tasks, 9) == ".aa..aa.."
+  expect outcomes(tasks, 9) == "a+3 a+7"
+}
+
+test "the fewest misses to spare goes before the earlier deadline" {
+  expect timeline([task(1, 3, 5, 2), task(2, 3, 9, 2)], 5) == "bbaa."
+}
+
+test "a tie goes to the earlier deadline, and then to the task that was listed first" {
+  expect timeline([task(1, 2, 9, 2), task(2, 3, 5, 2)], 5) == "bbaa."
+  expect timeline([task(1, 2, 5, 2), task(2, 3, 5, 2)], 5) == "aabb."
+}
+
+test "two tasks that each need the whole processor take turns" {
+  tasks = [task(1, 2, 2, 2), task(1, 2, 2, 2)]
+  expect timeline(tasks, 8) == "aabbaabb"
+  expect outcomes(tasks, 8) == "b-1 a+2 a-3 b+4 b-5 a+6 a-7 b+8"
+}
+
+test "a preempted job carries on, and is a hit if it finishes exactly at its deadline" {
+  tasks = [task(1, 2, 6, 4), Task { ..task(1, 1, 10, 2), start: 1 }]
+  expect timeline(tasks, 6) == "abbaaa"
+  expect outcomes(tasks, 6) == "b+3 a+6"
+}
+
+test "a preempted job is dropped as soon as it can't finish, and gets no more time" {
+  tasks = [task(1, 2, 6, 4), Task { ..task(1, 1, 10, 3), start: 1 }]
+  expect timeline(tasks, 6) == "abbb.."
+  expect outcomes(tasks, 6) == "a-4 b+4"
+}
+
+test "a job that's too long for its deadline is dropped at its release" {
+  tasks = [Task { ..task(1, 1, 5, 3), deadline: 2 }, task(1, 9, 5, 1)]
+  expect timeline(tasks, 6) == "b....b"
+  expect outcomes(tasks, 6) == "a-0 b+1 a-5 b+6"
+}
+
+test "with a deadline longer than the period, a task's jobs queue up in order" {
+  expect outcomes([Task { ..task(1, 2, 2, 3), deadline: 5 }], 12) == "a+3 a+6 a+9 a-9 a+12"
+}
+
+test "a task's history has the outcomes so far" {
+  var plow = Scheduler.new([task(2, 4, 2, 2), task(2, 4, 2, 2)])
+  _ = events(edit plow, 6)
+  expect "{plow.history(0)} {plow.history(1)}" == "++-+ +-+-"
+}
+
+test "the clock moves with no tasks, and never goes back" {
+  var plow = Scheduler.new([])
+  expect plow.step(50) is none and plow.now == 50
+  expect plow.step(20) is none and plow.now == 50
+}
+
+test "the largest times don't overflow" {
+  longest = task(1, 64, max_time, max_time)
+  tasks = [longest, longest, Task { ..task(1, 1, max_time, 1), start: max_time }]
+  expect outcomes(tasks, max_time) == "b-1 a+{max_time}"
+}

@@ -1,0 +1,23 @@
+// The keys of the scheduler's two queues. Each packs what it's ordered by into one number, with its
+// task in the lowest bits, so that two are compared without a branch.
+import ./jobs { Job }
+
+// Every Size is below this, apart from the size of a list too large to exist.
+const task_limit: i128 = 1 << 56
+const word: i128 = 1 << 64
+
+// The job with the lowest key runs first.
+pub fn priority(job: Job) -> i128 {
+  (i128(job.spare) * word + i128(job.deadline)) * task_limit + i128(job.task)
+}
+
+// At any one time, every outcome is recorded before any job becomes ready.
+pub type Action = settle | admit
+
+pub fn timer(time: Int, action: Action, task: Size) -> i128 {
+  i128(time) * word + i128(Int(action)) * task_limit + i128(task)
+}
+
+pub fn task_of(key: i128) -> Size { Int(key & (task_limit - 1)) }
+
+pub fn time_of(timer_key: i128) -> Int { Int(timer_key >> 64) }
