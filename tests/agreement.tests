@@ -1,0 +1,86 @@
+// Compares the scheduler with the model, tick for tick.
+import deadlines { Job, Promise, Scheduler, Task }
+import random
+import ./model { Model, Record, Settled }
+
+// Runs the scheduler, and adds what it does to a record in the model's form.
+fn run_until(edit plow: Scheduler, until: Int, edit record: Record) {
+  while plow.step(until) is some(event) {
+    match event {
+      :ran(run) => {
+        expect record.ticks.size <= run.start < run.end
+        record.ticks.grow_to(run.start, none)
+        for tick in 0..run.end - run.start {
+          record.ticks.push(Job { ..run.job, remaining: run.job.remaining - tick })
+        }
+      }
+      :settled(outcome) => {
+        record.settled.push(Settled {
+          job: outcome.job,
+          time: outcome.time,
+          is_hit: outcome.is_hit(),
+        })
+      }
+    }
+  }
+
+  record.ticks.grow_to(plow.now, none)
+}
+
+// Runs both for each stretch of time in turn, and compares them at each pause.
+fn expect_agreement(tasks: [Task], stretches: [Int]) {
+  var plow = Scheduler.new(tasks), record = Record {}, model = Model.new(tasks), until = 0
+  for stretch in stretches {
+    until += stretch
+    run_until(edit plow, until, edit record)
+    model.run_until(until)
+    expect record == model.record
+  }
+}
+
+// The numbers are small, so that ties are common. Some jobs are too long for their deadlines, and
+// some deadlines are longer than their periods.
+fn random_task(edit rng: random.Rng, longest_window: Int, longest_period: Int) -> Task {
+  window = 1 + rng.below(longest_window)
+
+  Task {
+    promise: Promise { hits: 1 + rng.below(window), window },
+    period: 1 + rng.below(longest_period),
+    cost: 1 + rng.below(5),
+    deadline: 1 + rng.below(longest_period + 4),
+    start: rng.below(8),
+  }
+}
+
+test "a few tasks agree with the model, wherever the clock is paused" (seed: u32) {
+  var rng = random.new(seed)
+  tasks = List.filled_by(rng.below(7), _ => random_task(edit rng, 6, 12))
+  expect_agreement(tasks, List.filled_by(12, _ => rng.below(16)))
+}
+
+test "long windows agree with the model, after the word has filled" (seed: u32) {
+  var rng = random.new(seed)
+  expect_agreement(List.filled_by(3, _ => random_task(edit rng, 64, 4)), [300])
+}
+
+test "many tasks agree with the model" (seed: u32) {
+  var rng = random.new(seed)
+  expect_agreement(List.filled_by(20 + rng.below(20), _ => random_task(edit rng, 4, 60)), [120])
+}
+
+test "every pair of tiny tasks agrees with the model" {
+  var tasks = List<Task>()
+  for (hits, window) in [(1, 1), (1, 2), (2, 3)] {
+    for period in 2..=3 {
+      for cost in 1..=3 {
+        for deadline in [1, 2, 4] {
+          tasks.push(Task { promise: Promise { hits, window }, period, cost, deadline })
+        }
+      }
+    }
+  }
+
+  for first in tasks {
+    for second in tasks { expect_agreement([first, second], [18]) }
+  }
+}

@@ -1,0 +1,74 @@
+// A slow and obvious scheduler, written from the spec's words. It visits every task at every tick,
+// keeps outcomes in lists, and uses only the package's records and none of its functions.
+import deadlines { Job, Task }
+
+pub data Settled { job: Job, time: Int, is_hit: Bool }
+
+// What a scheduler did: the job that had each tick, and every outcome in order.
+pub data Record { ticks: List<Job?> = [], settled: List<Settled> = [] }
+
+// `progress` is the time that's been given to the first job that has no outcome.
+type Worker { task: Task, outcomes: List<Bool> = [], progress: Int = 0 }
+
+pub type Model { workers: List<Worker>, now: Int = 0, pub readonly record: Record = Record {} }
+
+pub fn Model.new(tasks: [Task]) -> Model { Model { workers: tasks.map(task => Worker { task }) } }
+
+pub fn Model.run_until(edit self, until: Int) {
+  @settle_jobs()
+  while @now < until {
+    first = @released_jobs().min_by(job => (job.spare, job.deadline, job.task)).map(job => job)
+    @record.ticks.push(first)
+    if first is some(job) { @workers[job.task].progress += 1 }
+    @now += 1
+    @settle_jobs()
+  }
+}
+
+fn Model.settle_jobs(edit self) {
+  for id in 0..@workers.size {
+    loop {
+      job = @oldest_job(id)
+      is_hit = job.remaining == 0
+      is_hopeless = job.release <= @now and @now + job.remaining > job.deadline
+      if not is_hit and not is_hopeless { break }
+
+      @workers[id].outcomes.push(is_hit)
+      @workers[id].progress = 0
+      @record.settled.push(Settled { job, time: @now, is_hit })
+    }
+  }
+}
+
+fn Model.released_jobs(self) -> List<Job> {
+  List.filled_by(@workers.size, id => @oldest_job(id)).filter(job => job.release <= @now)
+}
+
+fn Model.oldest_job(self, id: Size) -> Job {
+  Worker { task, outcomes, progress } = @workers[id]
+  release = task.start + outcomes.size * task.period
+
+  Job {
+    task: id,
+    number: outcomes.size,
+    release,
+    deadline: release + task.deadline,
+    remaining: task.cost - progress,
+    spare: misses_to_spare(task, outcomes),
+  }
+}
+
+fn misses_to_spare(task: Task, outcomes: [Bool]) -> Int {
+  var future = outcomes + [false], borne = 0
+  while keeps_promise(task, future) {
+    borne += 1
+    future.push(false)
+  }
+
+  borne
+}
+
+fn keeps_promise(task: Task, outcomes: [Bool]) -> Bool {
+  misses = outcomes.last_items(task.promise.window).count(is_hit => not is_hit)
+  misses <= task.promise.window - task.promise.hits
+}
