@@ -13,6 +13,8 @@ pub type Task = jobs.Task
 pub type Promise = history.Promise
 
 // What the scheduler reports.
+pub type Violation = jobs.Violation
+pub type Tally = jobs.Tally
 pub type Event = jobs.Event
 pub type Run = jobs.Run
 pub type Outcome = jobs.Outcome

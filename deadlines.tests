@@ -90,3 +90,42 @@ test "the largest times don't overflow" {
   tasks = [longest, longest, Task { ..task(1, 1, max_time, 1), start: max_time }]
   expect outcomes(tasks, max_time) == "b-1 a+{max_time}"
 }
+
+// Each violation, as its job, its time, the window of outcomes and the competing jobs.
+fn reports(tasks: [Task], until: Time) -> List<Text> {
+  var plow = Scheduler.new(tasks)
+  plow.run_until(until).map(violation => {
+    Outcome { job, time, history } = violation.outcome
+    "{label(job)} at {time}: {history} against [{violation.competing.map(label).join(" ")}]"
+  })
+}
+
+fn label(job: Job) -> Text { "{Char("abcdef"[job.task])}{job.number}" }
+
+test "misses that a promise allows aren't violations" {
+  var plow = Scheduler.new([task(1, 2, 2, 2), task(1, 2, 2, 2)])
+  expect plow.run_until(200).is_empty()
+  expect plow.tally(0) == Tally { hits: 50, misses: 50, violations: 0 }
+}
+
+test "a violation lists the competing jobs, beginning with the one that had the processor" {
+  tasks = [task(1, 5, 20, 1), task(1, 1, 5, 3), task(1, 2, 20, 1), task(1, 1, 4, 4)]
+  expect reports(tasks, 3) == ["b0 at 3: - against [d0 c0 a0]"]
+}
+
+test "jobs that are settled together compete with each other, and one that's just released doesn't" {
+  strict = task(1, 1, 9, 9)
+  tasks = [Task { ..task(1, 1, 9, 1), deadline: 1 }, strict, strict, Task { ..strict, start: 1 }]
+  expect reports(tasks, 1) == ["b0 at 1: - against [a0 c0]", "c0 at 1: - against [a0 b0]"]
+}
+
+test "each run with too few hits is reported, even one that ends with a hit" {
+  tasks = [Task { ..task(1, 1, 100, 2), deadline: 2 }, task(3, 3, 2, 1)]
+  expect reports(tasks, 20)
+    == ["b0 at 2: ++- against [a0]", "b1 at 3: +-+ against []", "b2 at 5: -++ against []"]
+}
+
+test "a task whose promise is broken doesn't outrank one that's about to break its own" {
+  tasks = [Task { ..task(1, 1, 4, 3), deadline: 3 }, Task { ..task(1, 1, 4, 2), deadline: 2 }]
+  expect outcomes(tasks, 7) == "a-1 b+2 a-5 b+6"
+}

@@ -37,4 +37,14 @@ pub data Outcome { job: Job, time: Time, history: History }
 
 pub fn Outcome.is_hit(self) -> Bool { @history.was_hit(0) }
 
+// Whether the run of jobs that ends with this one has too few hits. This one may itself be a hit.
+pub fn Outcome.is_violation(self) -> Bool { @history.is_broken() }
+
 pub type Event = ran(Run) | settled(Outcome)
+
+// A broken promise, and the other jobs that wanted the processor in the tick before it, most urgent
+// first.
+pub data Violation { outcome: Outcome, competing: List<Job> }
+
+// Counts a task's outcomes since time 0.
+pub data Tally { hits: Int = 0, misses: Int = 0, violations: Int = 0 }

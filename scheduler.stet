@@ -1,13 +1,24 @@
 // Simulates one processor that any job can be preempted from. Time jumps from each event to the
 // next, so the work depends on the number of jobs and not on the number of ticks.
 import ./history { History }
-import ./jobs { Event, Job, Outcome, Run, Task, Time }
+import ./jobs { Event, Job, Outcome, Run, Tally, Task, Time, Violation }
 import ./keys
 import ./tournament { Tournament, absent }
 
 // A task's jobs are taken in order, so only the oldest one that has no outcome is kept. It's ready
 // once it has been released and has joined the competition for the processor.
-type Slot { task: Task, history: History, job: Job, is_ready: Bool = false }
+type Slot {
+  task: Task,
+  history: History,
+  job: Job,
+  is_ready: Bool = false,
+  tally: Tally = Tally {},
+  departed: Departure? = none,
+}
+
+// The last job of a task to leave the competition. It's kept so that jobs which are settled at the
+// same time appear in each other's reports, whichever is settled first.
+type Departure { job: Job, time: Time }
 
 pub type Scheduler {
   pub readonly now: Time,
@@ -42,12 +53,43 @@ fn new_job(id: Size, task: Task, history: History, number: Int, release: Int) ->
 
 pub fn Scheduler.history(self, task: Size) -> History { @slots[task].history }
 
+pub fn Scheduler.tally(self, task: Size) -> Tally { @slots[task].tally }
+
+// Runs the tasks up to a time, and reports each promise that's broken on the way. A report takes a
+// look at every task, so use `step` where there are many of both.
+pub fn Scheduler.run_until(edit self, until: Time) -> List<Violation> {
+  var violations = List<Violation>()
+  while @step(until) is some(event) {
+    if event is :settled(outcome) and outcome.is_violation() {
+      violations.push(Violation { outcome, competing: @competing_with(outcome.job) })
+    }
+  }
+
+  violations
+}
+
+// The other jobs that wanted the processor in the tick before `now`, most urgent first. So unless
+// `job` had that tick, the first of them did.
+pub fn Scheduler.competing_with(self, job: Job) -> List<Job> {
+  var others = @slots.filter_map(slot => slot.contender(@now))
+  others.retain(other => other.task != job.task or other.number != job.number)
+  others.sort_by(other => keys.priority(other))
+  others
+}
+
+fn Slot.contender(self, now: Time) -> Job? {
+  if @is_ready { return @job }
+  if @departed is some(departure) and departure.time == now { departure.job } else { none }
+}
+
 // Returns the next event, or none once the clock has reached `until` and every outcome up to then
 // has been returned. A job that keeps the processor may have its time split over several runs.
 pub fn Scheduler.step(edit self, until: Time) -> Event? {
   loop {
     timer = @timers.lowest()
     if timer < keys.timer(@now, :admit, 0) { return :settled(@settle(keys.task_of(timer))) }
+
+    // Jobs are admitted only when time is about to pass, which `competing_with` relies on.
     if @now >= until { return none }
 
     if keys.time_of(timer) == @now {
@@ -85,8 +127,13 @@ fn Scheduler.settle(edit self, id: Size) -> Outcome {
   job = slot.job
   slot.history.record(job.remaining == 0)
   slot.job = new_job(id, slot.task, slot.history, job.number + 1, job.release + slot.task.period)
+  if slot.is_ready { slot.departed = Departure { job, time: @now } }
   slot.is_ready = false
+
   outcome = Outcome { job, time: @now, history: slot.history }
+  slot.tally.hits += Int(outcome.is_hit())
+  slot.tally.misses += Int(not outcome.is_hit())
+  slot.tally.violations += Int(outcome.is_violation())
 
   if @running == id { @running = none }
   @ready.set(id, absent)

@@ -1,10 +1,21 @@
 // Compares the scheduler with the model, tick for tick.
-import deadlines { Job, Promise, Scheduler, Task }
+import deadlines { Job, Promise, Scheduler, Tally, Task }
 import random
-import ./model { Model, Record, Settled }
+import ./model { Broken, Model, Record, Settled }
 
-// Runs the scheduler, and adds what it does to a record in the model's form.
+// Runs the scheduler, and adds what it does to a record in the model's form. The violations come
+// from a copy, which is run by `run_until` and not by `step`.
 fn run_until(edit plow: Scheduler, until: Int, edit record: Record) {
+  var twin = copy plow
+  for violation in twin.run_until(until) {
+    outcome = violation.outcome
+    record.broken.push(Broken {
+      job: outcome.job,
+      time: outcome.time,
+      competing: violation.competing,
+    })
+  }
+
   while plow.step(until) is some(event) {
     match event {
       :ran(run) => {
@@ -35,6 +46,14 @@ fn expect_agreement(tasks: [Task], stretches: [Int]) {
     run_until(edit plow, until, edit record)
     model.run_until(until)
     expect record == model.record
+  }
+
+  for id in 0..tasks.size {
+    expect plow.tally(id) == Tally {
+      hits: record.settled.count(each => each.job.task == id and each.is_hit),
+      misses: record.settled.count(each => each.job.task == id and not each.is_hit),
+      violations: record.broken.count(each => each.job.task == id),
+    }
   }
 }
 

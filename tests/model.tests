@@ -4,8 +4,10 @@ import deadlines { Job, Task }
 
 pub data Settled { job: Job, time: Int, is_hit: Bool }
 
-// What a scheduler did: the job that had each tick, and every outcome in order.
-pub data Record { ticks: List<Job?> = [], settled: List<Settled> = [] }
+pub data Broken { job: Job, time: Int, competing: List<Job> }
+
+// What a scheduler did: the job that had each tick, and every outcome and violation in order.
+pub data Record { ticks: List<Job?> = [], settled: List<Settled> = [], broken: List<Broken> = [] }
 
 // `progress` is the time that's been given to the first job that has no outcome.
 type Worker { task: Task, outcomes: List<Bool> = [], progress: Int = 0 }
@@ -15,17 +17,22 @@ pub type Model { workers: List<Worker>, now: Int = 0, pub readonly record: Recor
 pub fn Model.new(tasks: [Task]) -> Model { Model { workers: tasks.map(task => Worker { task }) } }
 
 pub fn Model.run_until(edit self, until: Int) {
-  @settle_jobs()
+  @settle_jobs([])
   while @now < until {
-    first = @released_jobs().min_by(job => (job.spare, job.deadline, job.task)).map(job => job)
-    @record.ticks.push(first)
-    if first is some(job) { @workers[job.task].progress += 1 }
+    var queue = @released_jobs().sorted_by(job => (job.spare, job.deadline, job.task))
+    @record.ticks.push(queue.first())
+    if edit queue.first() is some(job) {
+      job.remaining -= 1
+      @workers[job.task].progress += 1
+    }
+
     @now += 1
-    @settle_jobs()
+    @settle_jobs(queue)
   }
 }
 
-fn Model.settle_jobs(edit self) {
+// The queue has the jobs that wanted the tick which has just ended.
+fn Model.settle_jobs(edit self, queue: [Job]) {
   for id in 0..@workers.size {
     loop {
       job = @oldest_job(id)
@@ -36,6 +43,13 @@ fn Model.settle_jobs(edit self) {
       @workers[id].outcomes.push(is_hit)
       @workers[id].progress = 0
       @record.settled.push(Settled { job, time: @now, is_hit })
+      if not keeps_promise(@workers[id].task, @workers[id].outcomes) {
+        @record.broken.push(Broken {
+          job,
+          time: @now,
+          competing: queue.filter(other => other != job),
+        })
+      }
     }
   }
 }
