@@ -129,3 +129,13 @@ test "a task whose promise is broken doesn't outrank one that's about to break i
   tasks = [Task { ..task(1, 1, 4, 3), deadline: 3 }, Task { ..task(1, 1, 4, 2), deadline: 2 }]
   expect outcomes(tasks, 7) == "a-1 b+2 a-5 b+6"
 }
+
+test "a new cost applies from the next job, and can make it hopeless" {
+  var plow = Scheduler.new([task(1, 1, 4, 2)])
+  expect plow.run_until(1).is_empty()
+  plow.set_cost(0, 5)
+  expect plow.run_until(7).map(violation => violation.outcome.time) == [4]
+  plow.set_cost(0, 4)
+  expect plow.run_until(12).is_empty()
+  expect plow.tally(0) == Tally { hits: 2, misses: 1, violations: 1 }
+}

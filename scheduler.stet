@@ -1,7 +1,7 @@
 // Simulates one processor that any job can be preempted from. Time jumps from each event to the
 // next, so the work depends on the number of jobs and not on the number of ticks.
 import ./history { History }
-import ./jobs { Event, Job, Outcome, Run, Tally, Task, Time, Violation }
+import ./jobs { Event, Job, Outcome, Run, Span, Tally, Task, Time, Violation }
 import ./keys
 import ./tournament { Tournament, absent }
 
@@ -54,6 +54,17 @@ fn new_job(id: Size, task: Task, history: History, number: Int, release: Int) ->
 pub fn Scheduler.history(self, task: Size) -> History { @slots[task].history }
 
 pub fn Scheduler.tally(self, task: Size) -> Tally { @slots[task].tally }
+
+// Changes how long a task's jobs take, as in a burst of overload. A job that has already competed
+// for the processor keeps its cost.
+pub fn Scheduler.set_cost(edit self, task: Size, cost: Span) {
+  edit slot = @slots[task]
+  slot.task.cost = cost
+  if slot.is_ready { return }
+
+  slot.job.remaining = cost
+  @set_timer(task)
+}
 
 // Runs the tasks up to a time, and reports each promise that's broken on the way. A report takes a
 // look at every task, so use `step` where there are many of both.

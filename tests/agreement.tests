@@ -38,13 +38,25 @@ fn run_until(edit plow: Scheduler, until: Int, edit record: Record) {
   record.ticks.grow_to(plow.now, none)
 }
 
-// Runs both for each stretch of time in turn, and compares them at each pause.
-fn expect_agreement(tasks: [Task], stretches: [Int]) {
+// Time passes, or a task is given a new cost.
+type Step = pass(Int) | set_cost(Size, Int)
+
+// Takes each step in both, and compares them after it.
+fn expect_agreement(tasks: [Task], steps: [Step]) {
   var plow = Scheduler.new(tasks), record = Record {}, model = Model.new(tasks), until = 0
-  for stretch in stretches {
-    until += stretch
-    run_until(edit plow, until, edit record)
-    model.run_until(until)
+  for step in steps {
+    match step {
+      :pass(ticks) => {
+        until += ticks
+        run_until(edit plow, until, edit record)
+        model.run_until(until)
+      }
+      :set_cost(id, cost) => {
+        plow.set_cost(id, cost)
+        model.set_cost(id, cost)
+      }
+    }
+
     expect record == model.record
   }
 
@@ -74,17 +86,30 @@ fn random_task(edit rng: random.Rng, longest_window: Int, longest_period: Int) -
 test "a few tasks agree with the model, wherever the clock is paused" (seed: u32) {
   var rng = random.new(seed)
   tasks = List.filled_by(rng.below(7), _ => random_task(edit rng, 6, 12))
-  expect_agreement(tasks, List.filled_by(12, _ => rng.below(16)))
+  expect_agreement(tasks, List.filled_by(12, _ => Step.pass(rng.below(16))))
+}
+
+test "tasks whose costs change agree with the model" (seed: u32) {
+  var rng = random.new(seed)
+  tasks = List.filled_by(1 + rng.below(4), _ => random_task(edit rng, 6, 12))
+  steps = List.filled_by(40, _ => match rng.below(2) {
+    0 => Step.pass(rng.below(8))
+    else => Step.set_cost(rng.below(tasks.size), 1 + rng.below(8))
+  })
+
+  expect_agreement(tasks, steps)
 }
 
 test "long windows agree with the model, after the word has filled" (seed: u32) {
   var rng = random.new(seed)
-  expect_agreement(List.filled_by(3, _ => random_task(edit rng, 64, 4)), [300])
+  expect_agreement(List.filled_by(3, _ => random_task(edit rng, 64, 4)), [:pass(300)])
 }
 
 test "many tasks agree with the model" (seed: u32) {
   var rng = random.new(seed)
-  expect_agreement(List.filled_by(20 + rng.below(20), _ => random_task(edit rng, 4, 60)), [120])
+  expect_agreement(List.filled_by(20 + rng.below(20), _ => random_task(edit rng, 4, 60)), [
+    :pass(120),
+  ])
 }
 
 test "every pair of tiny tasks agrees with the model" {
@@ -100,6 +125,11 @@ test "every pair of tiny tasks agrees with the model" {
   }
 
   for first in tasks {
-    for second in tasks { expect_agreement([first, second], [18]) }
+    for second in tasks { expect_agreement([first, second], [:pass(18)]) }
   }
+}
+
+test "a job that a new cost makes hopeless is reported with the last tick's jobs" {
+  task = Task.new(Promise { hits: 1, window: 1 }, 4, 2)
+  expect_agreement([task, task], [:pass(4), :set_cost(0, 5), :pass(0)])
 }

@@ -9,30 +9,34 @@ pub data Broken { job: Job, time: Int, competing: List<Job> }
 // What a scheduler did: the job that had each tick, and every outcome and violation in order.
 pub data Record { ticks: List<Job?> = [], settled: List<Settled> = [], broken: List<Broken> = [] }
 
-// `progress` is the time that's been given to the first job that has no outcome.
-type Worker { task: Task, outcomes: List<Bool> = [], progress: Int = 0 }
+// `remaining` is for the first job that has no outcome, and is none until that job has competed.
+type Worker { task: Task, outcomes: List<Bool> = [], remaining: Int? = none }
 
-pub type Model { workers: List<Worker>, now: Int = 0, pub readonly record: Record = Record {} }
+pub type Model {
+  workers: List<Worker>,
+  now: Int = 0,
+  queue: List<Job> = [],  // The jobs that wanted the tick which has just ended.
+  pub readonly record: Record = Record {},
+}
 
 pub fn Model.new(tasks: [Task]) -> Model { Model { workers: tasks.map(task => Worker { task }) } }
 
+pub fn Model.set_cost(edit self, id: Size, cost: Int) { @workers[id].task.cost = cost }
+
 pub fn Model.run_until(edit self, until: Int) {
-  @settle_jobs([])
+  @settle_jobs()
   while @now < until {
-    var queue = @released_jobs().sorted_by(job => (job.spare, job.deadline, job.task))
-    @record.ticks.push(queue.first())
-    if edit queue.first() is some(job) {
-      job.remaining -= 1
-      @workers[job.task].progress += 1
-    }
+    @queue = @released_jobs().sorted_by(job => (job.spare, job.deadline, job.task))
+    @record.ticks.push(@queue.first())
+    if edit @queue.first() is some(job) { job.remaining -= 1 }
+    for job in @queue { @workers[job.task].remaining = job.remaining }
 
     @now += 1
-    @settle_jobs(queue)
+    @settle_jobs()
   }
 }
 
-// The queue has the jobs that wanted the tick which has just ended.
-fn Model.settle_jobs(edit self, queue: [Job]) {
+fn Model.settle_jobs(edit self) {
   for id in 0..@workers.size {
     loop {
       job = @oldest_job(id)
@@ -41,13 +45,13 @@ fn Model.settle_jobs(edit self, queue: [Job]) {
       if not is_hit and not is_hopeless { break }
 
       @workers[id].outcomes.push(is_hit)
-      @workers[id].progress = 0
+      @workers[id].remaining = none
       @record.settled.push(Settled { job, time: @now, is_hit })
       if not keeps_promise(@workers[id].task, @workers[id].outcomes) {
         @record.broken.push(Broken {
           job,
           time: @now,
-          competing: queue.filter(other => other != job),
+          competing: @queue.filter(other => other != job),
         })
       }
     }
@@ -59,7 +63,7 @@ fn Model.released_jobs(self) -> List<Job> {
 }
 
 fn Model.oldest_job(self, id: Size) -> Job {
-  Worker { task, outcomes, progress } = @workers[id]
+  Worker { task, outcomes, remaining } = @workers[id]
   release = task.start + outcomes.size * task.period
 
   Job {
@@ -67,7 +71,7 @@ fn Model.oldest_job(self, id: Size) -> Job {
     number: outcomes.size,
     release,
     deadline: release + task.deadline,
-    remaining: task.cost - progress,
+    remaining: remaining else task.cost,
     spare: misses_to_spare(task, outcomes),
   }
 }
