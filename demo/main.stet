@@ -1,0 +1,46 @@
+// A snowplow's computer, on a clear road and then in a storm. A tick is a millisecond.
+import deadlines { Job, Outcome, Promise, Scheduler, Tally, Task, Violation }
+
+// Each duty must meet `hits` of any `window` deadlines.
+table Duty | hits: Int | window: Int | period: Int | cost: Int {
+  blade    | 4         | 5           | 20          | 6
+  radar    | 2         | 3           | 25          | 4
+  spreader | 3         | 5           | 40          | 8
+  position | 1         | 4           | 50          | 8
+}
+
+// The radar has more to look at as the snow gets thicker.
+table Weather | radar_cost: Int | duration: Int {
+  clear       | 4               | 1000
+  snow        | 13              | 1000
+  whiteout    | 23              | 100
+  clearing    | 4               | 1000
+}
+
+fn Duty.task(self) -> Task {
+  Task.new(Promise { hits: @hits, window: @window }, @period, @cost)
+}
+
+fn job_name(job: Job) -> Text { "{Duty.all[job.task].name} #{job.number}" }
+
+fn print_violation(violation: Violation) {
+  Outcome { job: last, time, history } = violation.outcome
+  Console.print("  {time} ms: {job_name(last)} broke {history.promise} with {history}")
+  for job in violation.competing {
+    Console.print("    against {job_name(job)}, due at {job.deadline} with {job.spare} to spare")
+  }
+}
+
+fn main() {
+  var plow = Scheduler.new(Duty.all.map(duty => duty.task()))
+  for weather in Weather.all {
+    Console.print("{weather.name}, from {plow.now} ms")
+    plow.set_cost(Int(Duty.radar), weather.radar_cost)
+    for violation in plow.run_until(plow.now + weather.duration) { print_violation(violation) }
+
+    for id, duty in Duty.all {
+      Tally { hits, misses, violations } = plow.tally(id)
+      Console.print("  {duty.name}: {hits} hit, {misses} missed, {violations} broken so far")
+    }
+  }
+}
