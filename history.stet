@@ -40,32 +40,81 @@ History is Shown {
 // Whether the job that came `age` jobs before the newest finished on time.
 pub fn History.was_hit(self, age: Int) -> Bool {
   require 0 <= age < 64
+  claim result == has_bit(@bits, age)
 
   ((@bits >> age) & 1) == 1
 }
 
-pub fn History.record(edit self, is_hit: Bool) { @bits = (@bits <<% 1) | u64(Int(is_hit)) }
+pub fn History.record(edit self, is_hit: Bool) {
+  claim @promise == old @promise and has_bit(@bits, 0) == is_hit
+  claim every age in 1..64 { has_bit(@bits, age) == has_bit(old @bits, age - 1) }
+  claim every jobs in 1..=64 {
+    hits_among(@bits, jobs) == hits_among(old @bits, jobs - 1) + Int(is_hit)
+  }
+
+  @bits = (@bits <<% 1) | u64(Int(is_hit))
+}
 
 // How many of the jobs in the promise's window were hits.
-pub fn History.recent_hits(self) -> Int { (@bits <<% (64 - @promise.window)).count_ones() }
+pub fn History.recent_hits(self) -> Int { count_newest(@bits, @promise.window) }
 
-pub fn History.is_broken(self) -> Bool { @recent_hits() < @promise.hits }
+pub fn History.is_broken(self) -> Bool {
+  claim result == (hits_among(@bits, @promise.window) < @promise.hits)
+
+  @recent_hits() < @promise.hits
+}
 
 // How many jobs in a row the task can now miss without breaking its promise.
 pub fn History.spare(self) -> Spare {
+  // After some misses, only the newest `window - misses` of today's jobs are still in the window.
+  claim every misses in 1..=64 {
+    (misses <= result) == (hits_among(@bits, @promise.window - misses) >= @promise.hits)
+  }
+
+  proof hits_only_grow(@bits)
   if @is_broken() { return 0 }
 
   // The promise holds until the oldest hit that it needs leaves the window.
-  @promise.window - 1 - nth_one(@bits, @promise.hits)
+  @promise.window - 1 - nth_hit(@bits, @promise.hits)
 }
 
-// The position of a word's nth lowest 1, counting n from 1. It's a binary search with no branches.
-fn nth_one(word: u64, n: JobCount) -> Int {
-  var position = 0
-  for step in [32, 16, 8, 4, 2, 1] {
-    ones_below = (word <<% (64 - position - step)).count_ones()
-    position += step * Int(ones_below < n)
-  }
+// The age of the nth newest hit, counting n from 1. It's a binary search with no branches.
+fn nth_hit(bits: u64, n: JobCount) -> Int {
+  claim 0 <= result < 64 and hits_among(bits, result) < n
+  claim result == 63 or hits_among(bits, result + 1) >= n
 
-  position
+  var age = 0
+  for step in [32, 16, 8, 4, 2, 1] { age += step * Int(count_newest(bits, age + step) < n) }
+  age
+}
+
+fn count_newest(bits: u64, jobs: JobCount) -> Int {
+  claim result == hits_among(bits, jobs)
+
+  proof count_ones_counts_hits(bits, jobs)
+  (bits <<% (64 - jobs)).count_ones()
+}
+
+// The hits among a word's newest jobs, counted one at a time.
+pub spec fn hits_among(bits: u64, jobs: Int) -> Int {
+  if jobs <= 0 { 0 } else { hits_among(bits, jobs - 1) + Int(has_bit(bits, jobs - 1)) }
+}
+
+proof fn hits_only_grow(bits: u64) {
+  claim every few: Int, many: Int {
+    if few <= many { hits_among(bits, few) <= hits_among(bits, many) }
+  }
+}
+
+proof fn count_ones_counts_hits(bits: u64, jobs: Int) {
+  require 1 <= jobs <= 64
+  claim (bits <<% (64 - jobs)).count_ones() == hits_among(bits, jobs)
+
+  if jobs > 1 {
+    count_ones_counts_hits(bits, jobs - 1)
+    prove (bits <<% (64 - jobs)).count_ones()
+      == (bits <<% (65 - jobs)).count_ones() + Int(has_bit(bits, jobs - 1)) by bits
+  } else {
+    prove (bits <<% 63).count_ones() == Int(has_bit(bits, 0)) by bits
+  }
 }
