@@ -1,69 +1,71 @@
 // Simulates one processor that any job can be preempted from. Time jumps from each event to the
 // next, so the work depends on the number of jobs and not on the number of ticks.
-import ./history { History }
+import ./history { History, hits_among }
 import ./jobs { Event, Job, Outcome, Run, Span, Tally, Task, Time, Violation }
 import ./keys
+import ./slot { Slot }
 import ./tournament { Tournament, absent }
-
-// A task's jobs are taken in order, so only the oldest one that has no outcome is kept. It's ready
-// once it has been released and has joined the competition for the processor.
-type Slot {
-  task: Task,
-  history: History,
-  job: Job,
-  is_ready: Bool = false,
-  tally: Tally = Tally {},
-  departed: Departure? = none,
-}
-
-// The last job of a task to leave the competition. It's kept so that jobs which are settled at the
-// same time appear in each other's reports, whichever is settled first.
-type Departure { job: Job, time: Time }
 
 pub type Scheduler {
   pub readonly now: Time,
   slots: List<Slot>,
-  ready: Tournament,   // The priority of each job that's ready.
+  ready: Tournament,   // The priority of each job that's competing.
   timers: Tournament,  // The next thing that will happen to each task's job.
   running: Size?,      // The task that last had the processor, until its job is settled.
 }
-
-pub fn Scheduler.new(tasks: [Task]) -> Scheduler {
-  var scheduler = Scheduler {
-    now: 0,
-    slots: List.filled_by(tasks.size, id => first_slot(id, tasks[id])),
-    ready: Tournament.new(tasks.size),
-    timers: Tournament.new(tasks.size),
-    running: none,
+  claim @ready.entrants() == @slots.size and @timers.entrants() == @slots.size
+  claim if @running is some(id) { id < @slots.size }
+  claim every id, slot in @slots { slot.job.task == id and slot.is_sound(@now) }
+  claim every id, slot in @slots { (slot.stage == :running) == (@running == id) }
+  claim every id, slot in @slots { @timers.key(id) == slot.timer(@now) }
+  claim every id, slot in @slots {
+    @ready.key(id) == if slot.stage == :waiting { absent } else { keys.priority(slot.job) }
   }
 
-  for id in 0..tasks.size { scheduler.set_timer(id) }
-  scheduler
+pub fn Scheduler.new(tasks: [Task]) -> Scheduler {
+  var slots = List<Slot>(), timers = Tournament.new(tasks.size)
+  for id, task in tasks {
+    invariant slots.size == id and timers.entrants() == tasks.size
+    invariant every at, slot in slots {
+      slot.job.task == at
+        and slot.is_sound(0)
+        and slot.stage == :waiting
+        and timers.key(at) == slot.timer(0)
+    }
+
+    slot = Slot.new(id, task)
+    timers.set(id, slot.timer(0))
+    slots.push(slot)
+  }
+
+  Scheduler { now: 0, slots, ready: Tournament.new(tasks.size), timers, running: none }
 }
 
-fn first_slot(id: Size, task: Task) -> Slot {
-  history = History { promise: task.promise }
-  Slot { task, history, job: new_job(id, task, history, 0, task.start) }
+pub fn Scheduler.task_count(self) -> Size { @slots.size }
+
+pub fn Scheduler.history(self, task: Size) -> History {
+  require task < @task_count()
+
+  @slots[task].history
 }
 
-fn new_job(id: Size, task: Task, history: History, number: Int, release: Int) -> Job {
-  deadline = release + task.deadline
-  Job { task: id, number, release, deadline, remaining: task.cost, spare: history.spare() }
+pub fn Scheduler.tally(self, task: Size) -> Tally {
+  require task < @task_count()
+
+  @slots[task].tally
 }
-
-pub fn Scheduler.history(self, task: Size) -> History { @slots[task].history }
-
-pub fn Scheduler.tally(self, task: Size) -> Tally { @slots[task].tally }
 
 // Changes how long a task's jobs take, as in a burst of overload. A job that has already competed
 // for the processor keeps its cost.
 pub fn Scheduler.set_cost(edit self, task: Size, cost: Span) {
+  require task < @task_count()
+
   edit slot = @slots[task]
   slot.task.cost = cost
-  if slot.is_ready { return }
+  if slot.stage != :waiting { return }
 
   slot.job.remaining = cost
-  @set_timer(task)
+  @timers.set(task, slot.timer(@now))
 }
 
 // Runs the tasks up to a time, and reports each promise that's broken on the way. A report takes a
@@ -88,16 +90,17 @@ pub fn Scheduler.competing_with(self, job: Job) -> List<Job> {
   others
 }
 
-fn Slot.contender(self, now: Time) -> Job? {
-  if @is_ready { return @job }
-  if @departed is some(departure) and departure.time == now { departure.job } else { none }
-}
-
 // Returns the next event, or none once the clock has reached `until` and every outcome up to then
 // has been returned. A job that keeps the processor may have its time split over several runs.
 pub fn Scheduler.step(edit self, until: Time) -> Event? {
   loop {
+    invariant @ready.entrants() == @slots.size and @timers.entrants() == @slots.size
+    invariant every id, slot in @slots { slot.job.task == id and slot.is_sound(@now) }
+
     timer = @timers.lowest()
+    prove timer == absent
+      or keys.task_of(timer) < @slots.size and timer == @slots[keys.task_of(timer)].timer(@now)
+    prove every slot in @slots { @now <= keys.time_of(timer) <= slot.due_at(@now) }
     if timer < keys.timer(@now, :admit, 0) { return :settled(@settle(keys.task_of(timer))) }
 
     // Jobs are admitted only when time is about to pass, which `competing_with` relies on.
@@ -106,7 +109,9 @@ pub fn Scheduler.step(edit self, until: Time) -> Event? {
     if keys.time_of(timer) == @now {
       @admit(keys.task_of(timer))
     } else if @ready.lowest() != absent {
-      return :ran(@run(keys.task_of(@ready.lowest()), until))
+      id = keys.task_of(@ready.lowest())
+      if @running != id { @switch_to(id) }
+      return :ran(@run(id, min(until, keys.time_of(@timers.lowest()))))
     } else {
       @now = min(until, keys.time_of(timer))
     }
@@ -114,54 +119,44 @@ pub fn Scheduler.step(edit self, until: Time) -> Event? {
 }
 
 fn Scheduler.admit(edit self, id: Size) {
-  @slots[id].is_ready = true
-  @ready.set(id, keys.priority(@slots[id].job))
-  @set_timer(id)
+  proved require id < @slots.size and @slots[id].stage == :waiting
+  proved require @slots[id].job.release <= @now < @slots[id].job.hopeless_at()
+
+  edit slot = @slots[id]
+  slot.stage = :ready
+  @ready.set(id, keys.priority(slot.job))
+  @timers.set(id, slot.timer(@now))
 }
 
-// Gives a task's job the processor until the next timer.
-fn Scheduler.run(edit self, id: Size, until: Time) -> Run {
-  if @running != id {
-    if replace(edit @running, id) is some(preempted) { @set_timer(preempted) }
-    @set_timer(id)
+fn Scheduler.switch_to(edit self, id: Size) {
+  proved require id < @slots.size and @slots[id].stage == :ready
+  proved require every slot in @slots { slot.due_at(@now) > @now }
+
+  if replace(edit @running, id) is some(preempted) {
+    @slots[preempted].stage = :ready
+    @timers.set(preempted, @slots[preempted].timer(@now))
   }
 
-  run = Run { job: @slots[id].job, start: @now, end: min(until, keys.time_of(@timers.lowest())) }
-  @slots[id].job.remaining -= run.end - run.start
-  @now = run.end
+  @slots[id].stage = :running
+  @timers.set(id, @slots[id].timer(@now))
+}
+
+fn Scheduler.run(edit self, id: Size, end: Time) -> Run {
+  proved require @running == id and @now < end
+  proved require every slot in @slots { end <= slot.due_at(@now) }
+
+  run = Run { job: @slots[id].job, start: @now, end }
+  @slots[id].job.remaining -= end - @now
+  @now = end
   run
 }
 
-// Records the outcome of a job that's finished or hopeless, and moves on to its task's next job.
 fn Scheduler.settle(edit self, id: Size) -> Outcome {
-  edit slot = @slots[id]
-  job = slot.job
-  slot.history.record(job.remaining == 0)
-  slot.job = new_job(id, slot.task, slot.history, job.number + 1, job.release + slot.task.period)
-  if slot.is_ready { slot.departed = Departure { job, time: @now } }
-  slot.is_ready = false
+  proved require id < @slots.size and @slots[id].job.release <= @now
 
-  outcome = Outcome { job, time: @now, history: slot.history }
-  slot.tally.hits += Int(outcome.is_hit())
-  slot.tally.misses += Int(not outcome.is_hit())
-  slot.tally.violations += Int(outcome.is_violation())
-
+  outcome = @slots[id].settle(@now)
   if @running == id { @running = none }
   @ready.set(id, absent)
-  @set_timer(id)
+  @timers.set(id, @slots[id].timer(@now))
   outcome
-}
-
-fn Scheduler.set_timer(edit self, id: Size) {
-  @timers.set(id, next_timer(@slots[id], @running == id, @now))
-}
-
-// A timer stays right as time passes, until its job is given the processor or loses it.
-fn next_timer(slot: Slot, is_running: Bool, now: Time) -> i128 {
-  job = slot.job
-  if is_running { return keys.timer(now + job.remaining, :settle, job.task) }
-  if slot.is_ready { return keys.timer(job.hopeless_at(), :settle, job.task) }
-
-  arrival = max(now, job.release)
-  keys.timer(arrival, if arrival < job.hopeless_at() { :admit } else { :settle }, job.task)
 }

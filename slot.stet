@@ -1,0 +1,79 @@
+// One task's state. Its jobs are taken in order, so only the oldest with no outcome is kept.
+import ./history { History }
+import ./jobs { Job, Outcome, Tally, Task, Time, max_time }
+import ./keys
+
+// A job waits until it's released, and then competes for the processor until it's settled.
+pub type Stage = waiting | ready | running
+
+pub data Slot {
+  task: Task,
+  history: History,
+  job: Job,
+  stage: Stage = :waiting,
+  tally: Tally = Tally {},
+  departed: Departure? = none,
+}
+
+// The last job of a task to leave the competition. It's kept so that jobs which are settled at the
+// same time appear in each other's reports, whichever is settled first.
+pub data Departure { job: Job, time: Time }
+
+pub fn Slot.new(id: Size, task: Task) -> Slot {
+  history = History { promise: task.promise }
+  Slot { task, history, job: new_job(id, task, history, 0, task.start) }
+}
+
+fn new_job(id: Size, task: Task, history: History, number: Int, release: Int) -> Job {
+  deadline = release + task.deadline
+  Job { task: id, number, release, deadline, remaining: task.cost, spare: history.spare() }
+}
+
+// When the job will next be admitted, finish or become hopeless. That doesn't change as time
+// passes, until the job is given the processor or loses it.
+pub fn Slot.due_at(self, now: Time) -> Int {
+  match @stage {
+    :waiting => max(now, @job.release)
+    :ready => @job.hopeless_at()
+    :running => now + @job.remaining
+  }
+}
+
+pub fn Slot.timer(self, now: Time) -> i128 {
+  time = @due_at(now)
+  will_compete = @stage == :waiting and time < @job.hopeless_at()
+  keys.timer(time, if will_compete { :admit } else { :settle }, @job.task)
+}
+
+// Records the outcome of a job that's finished or hopeless, and moves on to the next job.
+pub fn Slot.settle(edit self, now: Time) -> Outcome {
+  job = @job
+  @history.record(job.remaining == 0)
+  @job = new_job(job.task, @task, @history, job.number + 1, job.release + @task.period)
+  if @stage != :waiting { @departed = Departure { job, time: now } }
+  @stage = :waiting
+
+  outcome = Outcome { job, time: now, history: @history }
+  @tally.hits += Int(outcome.is_hit())
+  @tally.misses += Int(not outcome.is_hit())
+  @tally.violations += Int(outcome.is_violation())
+  outcome
+}
+
+// The task's job that wanted the processor in the tick before `now`, if it had one.
+pub fn Slot.contender(self, now: Time) -> Job? {
+  if @stage != :waiting { return @job }
+  if @departed is some(departure) and departure.time == now { departure.job } else { none }
+}
+
+pub spec fn Slot.is_sound(self, now: Int) -> Bool {
+  @history.promise == @task.promise
+    and @job.spare == @history.spare()
+    and 0 <= @job.number <= @job.release <= 2 * max_time
+    and @job.deadline == @job.release + @task.deadline
+    and match @stage {
+      :waiting => @job.remaining > 0
+      :ready => @job.remaining > 0 and @job.release <= now <= @job.deadline - @job.remaining + 1
+      :running => @job.release <= now <= @job.deadline - @job.remaining
+    }
+}
