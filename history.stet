@@ -46,8 +46,7 @@ pub fn History.was_hit(self, age: Int) -> Bool {
 }
 
 pub fn History.record(edit self, is_hit: Bool) {
-  claim @promise == old @promise and has_bit(@bits, 0) == is_hit
-  claim every age in 1..64 { has_bit(@bits, age) == has_bit(old @bits, age - 1) }
+  claim @follows(old self, is_hit)
   claim every jobs in 1..=64 {
     hits_among(@bits, jobs) == hits_among(old @bits, jobs - 1) + Int(is_hit)
   }
@@ -93,6 +92,13 @@ fn count_newest(bits: u64, jobs: JobCount) -> Int {
 
   proof count_ones_counts_hits(bits, jobs)
   (bits <<% (64 - jobs)).count_ones()
+}
+
+// Whether this is an earlier history with one more outcome.
+pub spec fn History.follows(self, earlier: History, is_hit: Bool) -> Bool {
+  @promise == earlier.promise
+    and has_bit(@bits, 0) == is_hit
+    and every age in 1..64 { has_bit(@bits, age) == has_bit(earlier.bits, age - 1) }
 }
 
 // The hits among a word's newest jobs, counted one at a time.

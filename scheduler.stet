@@ -93,34 +93,124 @@ pub fn Scheduler.competing_with(self, job: Job) -> List<Job> {
 // Returns the next event, or none once the clock has reached `until` and every outcome up to then
 // has been returned. A job that keeps the processor may have its time split over several runs.
 pub fn Scheduler.step(edit self, until: Time) -> Event? {
-  loop {
-    invariant @ready.entrants() == @slots.size and @timers.entrants() == @slots.size
-    invariant every id, slot in @slots { slot.job.task == id and slot.is_sound(@now) }
+  spec before = old @slots
 
-    timer = @timers.lowest()
-    prove timer == absent
-      or keys.task_of(timer) < @slots.size and timer == @slots[keys.task_of(timer)].timer(@now)
-    prove every slot in @slots { @now <= keys.time_of(timer) <= slot.due_at(@now) }
-    if timer < keys.timer(@now, :admit, 0) { return :settled(@settle(keys.task_of(timer))) }
+  claim never allocates
+  claim @slots.size == before.size and old @now <= @now <= max(old @now, until)
 
-    // Jobs are admitted only when time is about to pass, which `competing_with` relies on.
-    if @now >= until { return none }
+  // Only a job that's been released and can still finish is given time, and no more than it needs.
+  claim if result is some(:ran(run)) {
+    run.job == before[run.job.task].job
+      and max(old @now, run.job.release) <= run.start < run.end == @now
+      and run.end <= run.start + run.job.remaining <= run.job.deadline
+  }
 
-    if keys.time_of(timer) == @now {
-      @admit(keys.task_of(timer))
-    } else if @ready.lowest() != absent {
-      id = keys.task_of(@ready.lowest())
-      if @running != id { @switch_to(id) }
-      return :ran(@run(id, min(until, keys.time_of(@timers.lowest()))))
-    } else {
-      @now = min(until, keys.time_of(timer))
+  // No job that's released before the run ends is more urgent.
+  claim if result is some(:ran(run)) {
+    every slot in before {
+      if slot.job.release < run.end { goes_first(run.job, slot.job) }
     }
   }
+
+  // A job is settled only if it's finished in time, or can no longer finish.
+  claim if result is some(:settled(outcome)) {
+    outcome.job == before[outcome.job.task].job
+      and outcome.job.release <= outcome.time == @now
+      and if outcome.job.remaining == 0 {
+        @now <= outcome.job.deadline
+      } else {
+        @now + outcome.job.remaining > outcome.job.deadline
+      }
+  }
+
+  // When the clock stops or a run begins, no job that's finished or hopeless is left unsettled.
+  claim if result is none {
+    @now >= until and every slot in before { is_open(slot.job, @now) }
+  }
+
+  claim if result is some(:ran(run)) {
+    every slot in before { is_open(slot.job, run.start) }
+  }
+
+  // The processor is idle only while no job has been released.
+  claim every slot in before {
+    (if result is some(:ran(run)) { run.start } else { @now }) <= max(old @now, slot.job.release)
+  }
+
+  // The event is all that happened.
+  claim every id, slot in @slots {
+    match result {
+      some(:ran(run)) if run.job.task == id => slot.has_worked(before[id], run.end - run.start)
+      some(:settled(outcome)) if outcome.job.task == id => slot.has_recorded(before[id], outcome)
+      else => slot.has_worked(before[id], 0)
+    }
+  }
+
+  @wait_for_work(until)
+  if @next_to_settle() is some(id) { return :settled(@settle(id)) }
+  if @now >= until { return none }
+
+  id = @most_urgent()
+  if @running != id { @switch_to(id) }
+  :ran(@run(id, min(until, @next_due())))
+}
+
+// Admits the jobs that have been released, and skips idle time, until there's a job to settle or to
+// run. Jobs are admitted only when time is about to pass, which `competing_with` relies on.
+fn Scheduler.wait_for_work(edit self, until: Time) {
+  claim has_same_work(@slots, old @slots) and old @now <= @now <= max(old @now, until)
+  claim every slot in @slots { @now <= max(old @now, slot.job.release) }
+  claim @next_to_settle() is not none
+    or @now >= until
+    or @next_due() > @now and @ready.lowest() != absent
+
+  while @now < until and @next_to_settle() is none {
+    invariant has_same_work(@slots, old @slots) and old @now <= @now <= max(old @now, until)
+    invariant every slot in @slots { @now <= max(old @now, slot.job.release) }
+
+    if @next_due() == @now {
+      @admit(keys.task_of(@timers.lowest()))
+    } else if @ready.lowest() == absent {
+      @now = min(until, @next_due())
+    } else {
+      return
+    }
+  }
+}
+
+// The time of the earliest timer. With no tasks, it's later than any time.
+fn Scheduler.next_due(self) -> Int {
+  claim result >= @now and every slot in @slots { result <= slot.due_at(@now) }
+
+  keys.time_of(@timers.lowest())
+}
+
+// A task whose job has finished or is hopeless.
+fn Scheduler.next_to_settle(self) -> Size? {
+  claim if result is some(id) {
+    id < @slots.size and @slots[id].job.release <= @now and not is_open(@slots[id].job, @now)
+  } else {
+    every slot in @slots { is_open(slot.job, @now) }
+  }
+
+  timer = @timers.lowest()
+  if timer < keys.timer(@now, :admit, 0) { keys.task_of(timer) } else { none }
+}
+
+fn Scheduler.most_urgent(self) -> Size {
+  proved require @ready.lowest() != absent
+  claim result < @slots.size and @slots[result].stage != :waiting
+  claim every slot in @slots {
+    slot.stage == :waiting or goes_first(@slots[result].job, slot.job)
+  }
+
+  keys.task_of(@ready.lowest())
 }
 
 fn Scheduler.admit(edit self, id: Size) {
   proved require id < @slots.size and @slots[id].stage == :waiting
   proved require @slots[id].job.release <= @now < @slots[id].job.hopeless_at()
+  claim has_same_work(@slots, old @slots)
 
   edit slot = @slots[id]
   slot.stage = :ready
@@ -131,6 +221,10 @@ fn Scheduler.admit(edit self, id: Size) {
 fn Scheduler.switch_to(edit self, id: Size) {
   proved require id < @slots.size and @slots[id].stage == :ready
   proved require every slot in @slots { slot.due_at(@now) > @now }
+  claim has_same_work(@slots, old @slots) and @running == id and @next_due() > @now
+  claim every at, slot in @slots {
+    (slot.stage == :waiting) == ((old @slots)[at].stage == :waiting)
+  }
 
   if replace(edit @running, id) is some(preempted) {
     @slots[preempted].stage = :ready
@@ -142,8 +236,7 @@ fn Scheduler.switch_to(edit self, id: Size) {
 }
 
 fn Scheduler.run(edit self, id: Size, end: Time) -> Run {
-  proved require @running == id and @now < end
-  proved require every slot in @slots { end <= slot.due_at(@now) }
+  proved require @running == id and @now < end <= @next_due()
 
   run = Run { job: @slots[id].job, start: @now, end }
   @slots[id].job.remaining -= end - @now
@@ -159,4 +252,21 @@ fn Scheduler.settle(edit self, id: Size) -> Outcome {
   @ready.set(id, absent)
   @timers.set(id, @slots[id].timer(@now))
   outcome
+}
+
+spec fn has_same_work(after: [Slot], before: [Slot]) -> Bool {
+  after.size == before.size and every id, slot in after { slot.has_worked(before[id], 0) }
+}
+
+// The spec's order: the fewest misses to spare, and then the earlier deadline. The order of the
+// tasks settles what's left.
+spec fn goes_first(a: Job, b: Job) -> Bool {
+  if a.spare != b.spare { return a.spare < b.spare }
+  if a.deadline != b.deadline { return a.deadline < b.deadline }
+  a.task <= b.task
+}
+
+// Whether a job has work left, and either isn't released yet or could still finish.
+spec fn is_open(job: Job, now: Int) -> Bool {
+  job.remaining > 0 and (now < job.release or now + job.remaining <= job.deadline)
 }

@@ -1,5 +1,5 @@
 // One task's state. Its jobs are taken in order, so only the oldest with no outcome is kept.
-import ./history { History }
+import ./history { History, hits_among }
 import ./jobs { Job, Outcome, Tally, Task, Time, max_time }
 import ./keys
 
@@ -47,6 +47,10 @@ pub fn Slot.timer(self, now: Time) -> i128 {
 
 // Records the outcome of a job that's finished or hopeless, and moves on to the next job.
 pub fn Slot.settle(edit self, now: Time) -> Outcome {
+  proved require @history.promise == @task.promise
+  claim result.job == old @job and result.time == now and @stage == :waiting
+  claim @has_recorded(old self, result) and @job.spare == @history.spare()
+
   job = @job
   @history.record(job.remaining == 0)
   @job = new_job(job.task, @task, @history, job.number + 1, job.release + @task.period)
@@ -76,4 +80,31 @@ pub spec fn Slot.is_sound(self, now: Int) -> Bool {
       :ready => @job.remaining > 0 and @job.release <= now <= @job.deadline - @job.remaining + 1
       :running => @job.release <= now <= @job.deadline - @job.remaining
     }
+}
+
+// The job has been given some ticks, and the task's record is as it was.
+pub spec fn Slot.has_worked(self, before: Slot, ticks: Int) -> Bool {
+  @task == before.task
+    and @history == before.history
+    and @tally == before.tally
+    and @job.remaining == before.job.remaining - ticks
+    and Job { ..@job, remaining: before.job.remaining } == before.job
+}
+
+// The job's outcome has been added to the history and the tally, and the next job is untouched.
+pub spec fn Slot.has_recorded(self, before: Slot, outcome: Outcome) -> Bool {
+  is_hit = before.job.remaining == 0
+  is_violation = hits_among(@history.bits, @task.promise.window) < @task.promise.hits
+
+  @task == before.task
+    and @history == outcome.history
+    and @history.follows(before.history, is_hit)
+    and @tally.hits == before.tally.hits + Int(is_hit)
+    and @tally.misses == before.tally.misses + Int(not is_hit)
+    and @tally.violations == before.tally.violations + Int(is_violation)
+    and @job.task == before.job.task
+    and @job.number == before.job.number + 1
+    and @job.release == before.job.release + @task.period
+    and @job.deadline == @job.release + @task.deadline
+    and @job.remaining == @task.cost
 }
