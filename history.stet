@@ -58,7 +58,7 @@ pub fn History.record(edit self, is_hit: Bool) {
 pub fn History.recent_hits(self) -> Int { count_newest(@bits, @promise.window) }
 
 pub fn History.is_broken(self) -> Bool {
-  claim result == (hits_among(@bits, @promise.window) < @promise.hits)
+  claim result == has_too_few_hits(self)
 
   @recent_hits() < @promise.hits
 }
@@ -99,6 +99,10 @@ pub spec fn History.follows(self, earlier: History, is_hit: Bool) -> Bool {
   @promise == earlier.promise
     and has_bit(@bits, 0) == is_hit
     and every age in 1..64 { has_bit(@bits, age) == has_bit(earlier.bits, age - 1) }
+}
+
+pub spec fn has_too_few_hits(history: History) -> Bool {
+  hits_among(history.bits, history.promise.window) < history.promise.hits
 }
 
 // The hits among a word's newest jobs, counted one at a time.

@@ -1,6 +1,6 @@
 // Simulates one processor that any job can be preempted from. Time jumps from each event to the
 // next, so the work depends on the number of jobs and not on the number of ticks.
-import ./history { History, hits_among }
+import ./history { History, has_too_few_hits }
 import ./jobs { Event, Job, Outcome, Run, Span, Tally, Task, Time, Violation }
 import ./keys
 import ./slot { Slot }
@@ -23,9 +23,13 @@ pub type Scheduler {
   }
 
 pub fn Scheduler.new(tasks: [Task]) -> Scheduler {
+  claim result.now == 0 and result.slots.size == tasks.size
+  claim every id, slot in result.slots { slot.is_new(tasks[id]) }
+
   var slots = List<Slot>(), timers = Tournament.new(tasks.size)
   for id, task in tasks {
     invariant slots.size == id and timers.entrants() == tasks.size
+    invariant every at, slot in slots { slot.is_new(tasks[at]) }
     invariant every at, slot in slots {
       slot.job.task == at
         and slot.is_sound(0)
@@ -71,8 +75,22 @@ pub fn Scheduler.set_cost(edit self, task: Size, cost: Span) {
 // Runs the tasks up to a time, and reports each promise that's broken on the way. A report takes a
 // look at every task, so use `step` where there are many of both.
 pub fn Scheduler.run_until(edit self, until: Time) -> List<Violation> {
+  claim @now == max(old @now, until) and @slots.size == old @slots.size
+
+  // Each report is of a window with too few hits, and there's one for each that `step` counted.
+  claim every violation in result { has_too_few_hits(violation.outcome.history) }
+  claim every id, slot in @slots {
+    reports_of(result, id) == slot.tally.violations - (old @slots)[id].tally.violations
+  }
+
   var violations = List<Violation>()
   while @step(until) is some(event) {
+    invariant old @now <= @now <= max(old @now, until) and @slots.size == old @slots.size
+    invariant every violation in violations { has_too_few_hits(violation.outcome.history) }
+    invariant every id, slot in @slots {
+      reports_of(violations, id) == slot.tally.violations - (old @slots)[id].tally.violations
+    }
+
     if event is :settled(outcome) and outcome.is_violation() {
       violations.push(Violation { outcome, competing: @competing_with(outcome.job) })
     }
@@ -269,4 +287,8 @@ spec fn goes_first(a: Job, b: Job) -> Bool {
 // Whether a job has work left, and either isn't released yet or could still finish.
 spec fn is_open(job: Job, now: Int) -> Bool {
   job.remaining > 0 and (now < job.release or now + job.remaining <= job.deadline)
+}
+
+spec fn reports_of(violations: [Violation], task: Int) -> Int {
+  violations.count(violation => violation.outcome.job.task == task)
 }

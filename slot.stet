@@ -1,5 +1,5 @@
 // One task's state. Its jobs are taken in order, so only the oldest with no outcome is kept.
-import ./history { History, hits_among }
+import ./history { History, has_too_few_hits }
 import ./jobs { Job, Outcome, Tally, Task, Time, max_time }
 import ./keys
 
@@ -82,6 +82,16 @@ pub spec fn Slot.is_sound(self, now: Int) -> Bool {
     }
 }
 
+// The task has a clean record, and its first job is untouched.
+pub spec fn Slot.is_new(self, task: Task) -> Bool {
+  @task == task
+    and @history.bits == u64.max_value()
+    and @tally == Tally {}
+    and @job.number == 0
+    and @job.release == task.start
+    and @job.remaining == task.cost
+}
+
 // The job has been given some ticks, and the task's record is as it was.
 pub spec fn Slot.has_worked(self, before: Slot, ticks: Int) -> Bool {
   @task == before.task
@@ -94,7 +104,7 @@ pub spec fn Slot.has_worked(self, before: Slot, ticks: Int) -> Bool {
 // The job's outcome has been added to the history and the tally, and the next job is untouched.
 pub spec fn Slot.has_recorded(self, before: Slot, outcome: Outcome) -> Bool {
   is_hit = before.job.remaining == 0
-  is_violation = hits_among(@history.bits, @task.promise.window) < @task.promise.hits
+  is_violation = has_too_few_hits(@history)
 
   @task == before.task
     and @history == outcome.history
