@@ -2,6 +2,8 @@
 
 pub module
 
+must not panic
+
 import ./history
 import ./jobs
 import ./scheduler
@@ -25,6 +27,7 @@ pub type History = history.History
 pub const max_time = jobs.max_time
 
 pub type Time = jobs.Time
+pub type JobTime = jobs.JobTime
 pub type Span = jobs.Span
 pub type JobCount = history.JobCount
 pub type Spare = history.Spare

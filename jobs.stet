@@ -8,6 +8,9 @@ pub const max_time = 1 << 60
 pub type Time = Int where 0 <= it <= max_time
 pub type Span = Int where 1 <= it <= max_time
 
+// A job's release and deadline may be past the last time that the clock can reach.
+pub type JobTime = Int where 0 <= it <= 3 * max_time
+
 // Releases a job at `start`, and another every `period` ticks. Each job needs `cost` ticks of the
 // processor, within `deadline` ticks of its release.
 pub data Task { promise: Promise, period: Span, cost: Span, deadline: Span, start: Time = 0 }
@@ -20,10 +23,10 @@ pub fn Task.new(promise: Promise, period: Span, cost: Span) -> Task {
 pub data Job {
   task: Size,   // The task's position in the list that the scheduler was given.
   number: Int,  // A task's first job is number 0.
-  release: Int,
-  deadline: Int,    // A job that finishes exactly at this time is a hit.
-  remaining: Time,  // The ticks that it still needs.
-  spare: Spare,     // The misses that its task could spare before this job's outcome.
+  release: JobTime,
+  deadline: JobTime,  // A job that finishes exactly at this time is a hit.
+  remaining: Time,    // The ticks that it still needs.
+  spare: Spare,       // The misses that its task could spare before this job's outcome.
 }
 
 // The first time at which the job can no longer finish, if it gets no more time until then.

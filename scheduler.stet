@@ -114,6 +114,7 @@ pub fn Scheduler.step(edit self, until: Time) -> Event? {
   spec before = old @slots
 
   claim never allocates
+  claim terminates
   claim @slots.size == before.size and old @now <= @now <= max(old @now, until)
 
   // Only a job that's been released and can still finish is given time, and no more than it needs.
@@ -183,6 +184,7 @@ fn Scheduler.wait_for_work(edit self, until: Time) {
     or @next_due() > @now and @ready.lowest() != absent
 
   while @now < until and @next_to_settle() is none {
+    decreases (until - @now, count_waiting(@slots))
     invariant has_same_work(@slots, old @slots) and old @now <= @now <= max(old @now, until)
     invariant every slot in @slots { @now <= max(old @now, slot.job.release) }
 
@@ -228,7 +230,8 @@ fn Scheduler.most_urgent(self) -> Size {
 fn Scheduler.admit(edit self, id: Size) {
   proved require id < @slots.size and @slots[id].stage == :waiting
   proved require @slots[id].job.release <= @now < @slots[id].job.hopeless_at()
-  claim has_same_work(@slots, old @slots)
+  claim has_same_work(@slots, old @slots) and @now == old @now
+  claim count_waiting(@slots) == count_waiting(old @slots) - 1
 
   edit slot = @slots[id]
   slot.stage = :ready
@@ -270,6 +273,12 @@ fn Scheduler.settle(edit self, id: Size) -> Outcome {
   @ready.set(id, absent)
   @timers.set(id, @slots[id].timer(@now))
   outcome
+}
+
+spec fn count_waiting(slots: [Slot]) -> Int {
+  claim result >= 0
+
+  slots.count(slot => slot.stage == :waiting)
 }
 
 spec fn has_same_work(after: [Slot], before: [Slot]) -> Bool {

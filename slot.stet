@@ -25,6 +25,8 @@ pub fn Slot.new(id: Size, task: Task) -> Slot {
 }
 
 fn new_job(id: Size, task: Task, history: History, number: Int, release: Int) -> Job {
+  proved require 0 <= release <= 2 * max_time
+
   deadline = release + task.deadline
   Job { task: id, number, release, deadline, remaining: task.cost, spare: history.spare() }
 }
@@ -47,7 +49,7 @@ pub fn Slot.timer(self, now: Time) -> i128 {
 
 // Records the outcome of a job that's finished or hopeless, and moves on to the next job.
 pub fn Slot.settle(edit self, now: Time) -> Outcome {
-  proved require @history.promise == @task.promise
+  proved require @is_sound(now) and @job.release <= now
   claim result.job == old @job and result.time == now and @stage == :waiting
   claim @has_recorded(old self, result) and @job.spare == @history.spare()
 
@@ -75,6 +77,10 @@ pub spec fn Slot.is_sound(self, now: Int) -> Bool {
     and @job.spare == @history.spare()
     and 0 <= @job.number <= @job.release <= 2 * max_time
     and @job.deadline == @job.release + @task.deadline
+    and @tally.hits >= 0
+    and @tally.misses >= 0
+    and @tally.hits + @tally.misses == @job.number
+    and 0 <= @tally.violations <= @job.number
     and match @stage {
       :waiting => @job.remaining > 0
       :ready => @job.remaining > 0 and @job.release <= now <= @job.deadline - @job.remaining + 1
