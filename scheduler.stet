@@ -64,6 +64,12 @@ pub fn Scheduler.tally(self, task: Size) -> Tally {
 pub fn Scheduler.set_cost(edit self, task: Size, cost: Span) {
   require task < @task_count()
 
+  // Only the task's cost and its waiting job can change, so no outcome is lost or made up.
+  claim @now == old @now and @slots.size == old @slots.size
+  claim every id, slot in @slots {
+    if id == task { slot.has_new_cost((old @slots)[id], cost) } else { slot == (old @slots)[id] }
+  }
+
   edit slot = @slots[task]
   slot.task.cost = cost
   if slot.stage != :waiting { return }

@@ -1,6 +1,6 @@
 // One task's state. Its jobs are taken in order, so only the oldest with no outcome is kept.
 import ./history { History, has_too_few_hits }
-import ./jobs { Job, Outcome, Tally, Task, Time, max_time }
+import ./jobs { Job, Outcome, Span, Tally, Task, Time, max_time }
 import ./keys
 
 // A job waits until it's released, and then competes for the processor until it's settled.
@@ -105,6 +105,12 @@ pub spec fn Slot.has_worked(self, before: Slot, ticks: Int) -> Bool {
     and @tally == before.tally
     and @job.remaining == before.job.remaining - ticks
     and Job { ..@job, remaining: before.job.remaining } == before.job
+}
+
+pub spec fn Slot.has_new_cost(self, before: Slot, cost: Span) -> Bool {
+  remaining = if before.stage == :waiting { cost } else { before.job.remaining }
+  self
+    == Slot { ..before, task: Task { ..before.task, cost }, job: Job { ..before.job, remaining } }
 }
 
 // The job's outcome has been added to the history and the tally, and the next job is untouched.
