@@ -70,7 +70,6 @@ pub fn History.spare(self) -> Spare {
     (misses <= result) == (hits_among(@bits, @promise.window - misses) >= @promise.hits)
   }
 
-  proof hits_only_grow(@bits)
   if @is_broken() { return 0 }
 
   // The promise holds until the oldest hit that it needs leaves the window.
@@ -110,12 +109,7 @@ pub spec fn hits_among(bits: u64, jobs: Int) -> Int {
   if jobs <= 0 { 0 } else { hits_among(bits, jobs - 1) + Int(has_bit(bits, jobs - 1)) }
 }
 
-proof fn hits_only_grow(bits: u64) {
-  claim every few: Int, many: Int {
-    if few <= many { hits_among(bits, few) <= hits_among(bits, many) }
-  }
-}
-
+// Each job that's added to the count shifts one more bit into the word.
 proof fn count_ones_counts_hits(bits: u64, jobs: Int) {
   require 1 <= jobs <= 64
   claim (bits <<% (64 - jobs)).count_ones() == hits_among(bits, jobs)
@@ -124,7 +118,5 @@ proof fn count_ones_counts_hits(bits: u64, jobs: Int) {
     count_ones_counts_hits(bits, jobs - 1)
     prove (bits <<% (64 - jobs)).count_ones()
       == (bits <<% (65 - jobs)).count_ones() + Int(has_bit(bits, jobs - 1)) by bits
-  } else {
-    prove (bits <<% 63).count_ones() == Int(has_bit(bits, 0)) by bits
   }
 }

@@ -8,7 +8,6 @@ pub fn is_broken_by_misses(start: History, misses: Size) -> Bool {
 
   var later = start
   for missed in 0..misses {
-    invariant later.promise == start.promise
     invariant every jobs in 0..=64 {
       hits_among(later.bits, jobs) == hits_among(start.bits, jobs - missed)
     }

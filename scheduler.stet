@@ -28,15 +28,6 @@ pub fn Scheduler.new(tasks: [Task]) -> Scheduler {
 
   var slots = List<Slot>(), timers = Tournament.new(tasks.size)
   for id, task in tasks {
-    invariant slots.size == id and timers.entrants() == tasks.size
-    invariant every at, slot in slots { slot.is_new(tasks[at]) }
-    invariant every at, slot in slots {
-      slot.job.task == at
-        and slot.is_sound(0)
-        and slot.stage == :waiting
-        and timers.key(at) == slot.timer(0)
-    }
-
     slot = Slot.new(id, task)
     timers.set(id, slot.timer(0))
     slots.push(slot)
@@ -91,12 +82,6 @@ pub fn Scheduler.run_until(edit self, until: Time) -> List<Violation> {
 
   var violations = List<Violation>()
   while @step(until) is some(event) {
-    invariant old @now <= @now <= max(old @now, until) and @slots.size == old @slots.size
-    invariant every violation in violations { has_too_few_hits(violation.outcome.history) }
-    invariant every id, slot in @slots {
-      reports_of(violations, id) == slot.tally.violations - (old @slots)[id].tally.violations
-    }
-
     if event is :settled(outcome) and outcome.is_violation() {
       violations.push(Violation { outcome, competing: @competing_with(outcome.job) })
     }

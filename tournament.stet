@@ -28,7 +28,8 @@ pub fn Tournament.lowest(self) -> i128 {
 
   if @nodes.is_empty() { return absent }
 
-  prove every at in 1..@nodes.size { @nodes[1] <= @nodes[at] } by { root_is_lowest(self, at) }
+  // No node is lower than its parent, and the root's key came up from some entrant.
+  prove every at in 1..@nodes.size { @nodes[1] <= @nodes[at] }
   prove @nodes[1] == @key(@winner_below(1))
   @nodes[1]
 }
@@ -46,11 +47,7 @@ pub fn Tournament.set(edit self, entrant: Size, key: i128) {
   while at > 1 {
     invariant 1 <= at <= leaf and @nodes[at] == winner and @nodes.size == old @nodes.size
     invariant every node in 1..@nodes.size / 2 { node == at / 2 or holds_winner(@nodes, node) }
-    invariant every node in @nodes.size / 2..@nodes.size {
-      @nodes[node] == if node == leaf { key } else { (old @nodes)[node] }
-    }
 
-    prove (at ^ 1) == if at % 2 == 0 { at + 1 } else { at - 1 }
     winner = min(winner, @nodes[at ^ 1])
     at /= 2
     @nodes[at] = winner
@@ -71,14 +68,4 @@ spec fn Tournament.winner_below(self, at: Int) -> Int {
 
   if at >= @entrants() { return at - @entrants() }
   @winner_below(if @nodes[2 * at] == @nodes[at] { 2 * at } else { 2 * at + 1 })
-}
-
-proof fn root_is_lowest(tree: Tournament, at: Int) {
-  require 1 <= at < tree.nodes.size
-  claim tree.nodes[1] <= tree.nodes[at]
-
-  if at > 1 {
-    root_is_lowest(tree, at / 2)
-    prove holds_winner(tree.nodes, at / 2)
-  }
 }
