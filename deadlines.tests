@@ -139,3 +139,10 @@ test "a new cost applies from the next job, and can make it hopeless" {
   expect plow.run_until(12).is_empty()
   expect plow.tally(0) == Tally { hits: 2, misses: 1, violations: 1 }
 }
+
+test "the clock stops at each violation when they're taken one at a time" {
+  var plow = Scheduler.new([task(1, 1, 10, 6), task(2, 3, 10, 5)])
+  expect plow.next_violation(15) is none and plow.now == 15
+  expect plow.next_violation(100)?.outcome.time == 16 and plow.now == 16
+  expect plow.next_violation(100)?.outcome.time == 26 and plow.now == 26
+}

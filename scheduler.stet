@@ -69,8 +69,8 @@ pub fn Scheduler.set_cost(edit self, task: Size, cost: Span) {
   @timers.set(task, slot.timer(@now))
 }
 
-// Runs the tasks up to a time, and reports each promise that's broken on the way. A report takes a
-// look at every task, so use `step` where there are many of both.
+// Runs the tasks up to a time, and reports each promise that's broken on the way. A report may list
+// every task, so use `next_violation` where there are many of both.
 pub fn Scheduler.run_until(edit self, until: Time) -> List<Violation> {
   claim @now == max(old @now, until) and @slots.size == old @slots.size
 
@@ -81,13 +81,32 @@ pub fn Scheduler.run_until(edit self, until: Time) -> List<Violation> {
   }
 
   var violations = List<Violation>()
+  while @next_violation(until) is some(violation) { violations.push(violation) }
+  violations
+}
+
+// Runs the tasks until a promise is broken, or returns none if they reach `until` first.
+pub fn Scheduler.next_violation(edit self, until: Time) -> Violation? {
+  claim old @now <= @now <= max(old @now, until) and @slots.size == old @slots.size
+  claim if result is some(violation) {
+    has_too_few_hits(violation.outcome.history)
+  } else {
+    @now >= until
+  }
+
+  // No violation is passed over.
+  claim every id, slot in @slots {
+    slot.tally.violations - (old @slots)[id].tally.violations
+      == Int(result is some(violation) and violation.outcome.job.task == id)
+  }
+
   while @step(until) is some(event) {
     if event is :settled(outcome) and outcome.is_violation() {
-      violations.push(Violation { outcome, competing: @competing_with(outcome.job) })
+      return Violation { outcome, competing: @competing_with(outcome.job) }
     }
   }
 
-  violations
+  none
 }
 
 // The other jobs that wanted the processor in the tick before `now`, most urgent first. So unless

@@ -36,7 +36,8 @@ fn main() {
   for weather in Weather.all {
     Console.print("{weather.name}, from {plow.now} ms")
     plow.set_cost(Int(Duty.radar), weather.radar_cost)
-    for violation in plow.run_until(plow.now + weather.duration) { print_violation(violation) }
+    end = plow.now + weather.duration
+    while plow.next_violation(end) is some(violation) { print_violation(violation) }
 
     for id, duty in Duty.all {
       Tally { hits, misses, violations } = plow.tally(id)
