@@ -12,3 +12,15 @@
 4. A task that's said to have n misses to spare can miss its next n jobs and keep its promise, and can't miss n + 1.
 5. Each job is recorded once, in order, and is a hit only if it got all of its time by its deadline.
 6. The processor is never idle while a job that can finish is waiting.
+
+## Other rules that a user would notice
+- A promise needs at least one hit, and its window is at most 64 jobs, since the history is one word.
+- A job's cost is known exactly, and switching between jobs takes no time.
+- A job that finishes exactly at its deadline is a hit.
+- A miss is recorded when the job is dropped, so its task can rise in priority before that job's deadline.
+- A job that's too long for its deadline is accepted, and is dropped at its release.
+- A deadline may be longer than the period. A task's jobs then run and are recorded in order, so a later job's miss is recorded only after the earlier job's outcome.
+- The competing jobs are those that wanted the tick before the violation, most urgent first. That includes one that finished or was dropped at the same time, and not one that's released just then. A task competes with only its oldest job.
+- Outcomes at the same time come in the order of the tasks.
+- A new cost leaves alone a job that has already competed for the processor.
+- The clock never goes back. Running up to an earlier time doesn't move it.

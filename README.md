@@ -1,3 +1,69 @@
 # deadlines
+An overload scheduler for tasks that must meet some number of every few deadlines, such as 3 of any 5. It simulates one processor, and keeps each task's recent hits and misses in one 64-bit word.
 
-An overload scheduler for tasks that must meet some number of every few deadlines. SPEC.md describes it.
+- The task with the fewest misses to spare runs first, and preempts any other. A tie goes to the earlier deadline, and then to the task that was listed first.
+- A job is dropped at the first moment that it can no longer finish.
+- Each broken promise is reported with the jobs that were competing for the processor.
+
+## Using it
+Add this folder to your program with `stet add DIR plow/deadlines`.
+
+```stet
+import plow/deadlines { Promise, Scheduler, Task }
+
+fn main() {
+  names = ["blade", "spreader"]
+  var scheduler = Scheduler.new([
+    Task.new(Promise { hits: 1, window: 1 }, period: 10, cost: 6),
+    Task.new(Promise { hits: 2, window: 3 }, period: 10, cost: 5),
+  ])
+
+  while scheduler.next_violation(20) is some(violation) {
+    last = violation.outcome
+    Console.print("{names[last.job.task]} broke its promise at {last.time}: {last.history}")
+    for job in violation.competing { Console.print("  against {names[job.task]}") }
+  }
+}
+```
+That prints the window of outcomes oldest first, with + for a hit and - for a miss:
+```text
+spreader broke its promise at 16: +--
+  against blade
+```
+
+| Call | What it does |
+|-|-|
+| `Task.new(promise, period, cost)` | Declares a task whose jobs are each due at the next release. Its `deadline` and `start` can be set too, as in `Task { ..task, deadline: 4 }`. |
+| `Promise.of(hits, window)` | Checks numbers from outside, and returns none unless 1 ≤ hits ≤ window ≤ 64. |
+| `Scheduler.new(tasks)` | Starts at time 0. A task is known by its position in the list. |
+| `next_violation(until)` | Runs until a promise is broken, or returns none at that time. Call it again to go on. |
+| `run_until(until)` | Runs up to that time, and returns all the violations. |
+| `step(until)` | Returns one event at a time: `:ran(run)`, or `:settled(outcome)` for a hit or a miss. |
+| `competing_with(job)` | Lists the other jobs that wanted the last tick. Call it before the next `step`. |
+| `set_cost(task, cost)` | Changes how long a task's later jobs take. |
+| `history(task)`, `tally(task)` | Give a task's recent outcomes and misses to spare, and its totals. |
+
+A tick is any length that you like, and times go up to 2^60. A `History` also works by itself, with `record`, `spare` and `is_broken`, if you have a scheduler of your own.
+
+The policy is greedy. It may skip a job that has misses to spare even when there's time for every job, and it may break a promise that some other schedule would keep.
+
+demo/main.stet drives a snowplow into a storm: `stet build demo/main.stet -o tmp/demo && tmp/demo`.
+
+## Speed
+Time jumps from one event to the next, and each takes about log n steps for n tasks. On an overloaded processor, bench/main.stet measured about 60 ns a job with 4 tasks, 130 ns with 1,000 and 800 ns with a million, which took 330 MB.
+
+A violation's list of competing jobs may have one for every task, and `run_until` keeps all of those lists, so use `next_violation` for a long overload. To skip making them, use `step`, and test each outcome with `is_violation()`.
+
+## What's proved
+- No released job has fewer misses to spare than the one that's running, or as few and an earlier deadline.
+- A job gets time only if it's been released and can still finish. It's dropped only if it can't, and before any more time is given out.
+- The processor is idle only while no released job is waiting.
+- A task's jobs are recorded once each and in order, and a job is a hit exactly when it got all of its time by its deadline.
+- A violation is counted exactly when an outcome leaves its window with too few hits. `next_violation` and `run_until` return that many reports for each task, and each shows such a window.
+- A task with n misses to spare keeps its promise through n more misses in a row, and not through n + 1.
+- `step` always returns, and never allocates. No call panics if its arguments are in range and there's enough memory.
+
+## What's only tested
+Which job and time each report names, the reports' order, and their lists of competing jobs are compared with a model that goes tick by tick (tests/model.tests). So is the whole schedule. How a history is printed has example tests, and test/large.stet runs a million tasks.
+
+Arguments are checked at run time. A number outside its type's range, or a task that isn't in the list, is a panic.
