@@ -1,70 +1,107 @@
 // Compares the scheduler with the model, tick for tick.
-import deadlines { Job, Promise, Scheduler, Tally, Task }
+import deadlines { Event, Job, Promise, Scheduler, Task }
 import random
-import ./model { Broken, Model, Record, Settled }
+import ./model { Model, Settled }
 
-// Runs the scheduler, and adds what it does to a record in the model's form. The violations come
-// from a copy, which is run by `run_until` and not by `step`.
-fn run_until(edit plow: Scheduler, until: Int, edit record: Record) {
-  var twin = copy plow
-  for violation in twin.run_until(until) {
-    outcome = violation.outcome
-    record.broken.push(Broken {
-      job: outcome.job,
-      time: outcome.time,
-      competing: violation.competing,
-    })
+// Each method makes its call on both, and compares the answers and the states that are left.
+type Pair { plow: Scheduler, model: Model }
+
+fn Pair.new(tasks: [Task]) -> Pair {
+  plow = Scheduler.new(tasks)
+  expect plow.task_count() == tasks.size
+  Pair { plow, model: Model.new(tasks) }
+}
+
+fn Pair.set_cost(edit self, id: Size, cost: Int) {
+  @plow.set_cost(id, cost)
+  @model.set_cost(id, cost)
+  @expect_same_state()
+}
+
+fn Pair.run_until(edit self, until: Int) {
+  expect @plow.run_until(until) == @model.run_until(until)
+  @expect_same_state()
+}
+
+// Returns whether there was a violation.
+fn Pair.next_violation(edit self, until: Int) -> Bool {
+  violation = @plow.next_violation(until)
+  expect violation == @model.next_violation(until)
+  @expect_same_state()
+  violation is not none
+}
+
+// Returns whether there was an event. The scheduler may end a run where it likes, so the model
+// follows its clock, and mustn't find an outcome on the way.
+fn Pair.step(edit self, until: Int) -> Bool {
+  start = @model.now
+  event = @plow.step(until)
+  expect @plow.now <= max(start, until)
+  for time in start..@plow.now {
+    expect @model.settle_job() is none
+    expect @model.tick() == job_at(time, event)
   }
 
-  while plow.step(until) is some(event) {
-    match event {
-      :ran(run) => {
-        expect record.ticks.size <= run.start < run.end
-        record.ticks.grow_to(run.start, none)
-        for tick in 0..run.end - run.start {
-          record.ticks.push(Job { ..run.job, remaining: run.job.remaining - tick })
-        }
-      }
-      :settled(outcome) => {
-        record.settled.push(Settled {
-          job: outcome.job,
-          time: outcome.time,
-          is_hit: outcome.is_hit(),
-        })
+  match event {
+    some(:ran(run)) => expect start <= run.start < run.end == @plow.now
+    some(:settled(outcome)) => {
+      expect @model.settle_job() == Settled {
+        outcome,
+        is_hit: outcome.is_hit(),
+        is_violation: outcome.is_violation(),
+        competing: @plow.competing_with(outcome.job),
       }
     }
+    none => expect @model.settle_job() is none and @plow.now >= until
   }
 
-  record.ticks.grow_to(plow.now, none)
+  @expect_same_state()
+  event is not none
+}
+
+// The job that an event gave a tick to, as it was before that tick.
+fn job_at(time: Int, event: Event?) -> Job? {
+  some(:ran(run)) = event else return none
+  if time < run.start { return none }
+  Job { ..run.job, remaining: run.job.remaining - (time - run.start) }
+}
+
+fn Pair.expect_same_state(self) {
+  expect @plow.now == @model.now
+  for id in 0..@plow.task_count() {
+    expect @plow.history(id) == @model.history(id)
+    expect @plow.tally(id) == @model.tally(id)
+  }
+
+  // No task has this job, so none is left out of the list.
+  stranger = Job { task: 0, number: -1, release: 0, deadline: 0, remaining: 0, spare: 0 }
+  expect @plow.competing_with(stranger) == @model.queue
+}
+
+// The calls that can move the clock.
+type Way = run_until | next_violation | step
+
+// Calls until there's nothing more to return.
+fn Pair.finish(edit self, way: Way, until: Int) {
+  match way {
+    :run_until => @run_until(until)
+    :next_violation => while @next_violation(until) {}
+    :step => while @step(until) {}
+  }
 }
 
 // Time passes, or a task is given a new cost.
 type Step = pass(Int) | set_cost(Size, Int)
 
-// Takes each step in both, and compares them after it.
+// Takes the steps once for each way of moving the clock.
 fn expect_agreement(tasks: [Task], steps: [Step]) {
-  var plow = Scheduler.new(tasks), record = Record {}, model = Model.new(tasks), until = 0
-  for step in steps {
-    match step {
-      :pass(ticks) => {
-        until += ticks
-        run_until(edit plow, until, edit record)
-        model.run_until(until)
+  for way in Way.all {
+    var pair = Pair.new(tasks)
+    for step in steps {
+      match step {
+        :pass(ticks) => pair.finish(way, pair.model.now + ticks)
+        :set_cost(id, cost) => pair.set_cost(id, cost)
       }
-      :set_cost(id, cost) => {
-        plow.set_cost(id, cost)
-        model.set_cost(id, cost)
-      }
-    }
-
-    expect record == model.record
-  }
-
-  for id in 0..tasks.size {
-    expect plow.tally(id) == Tally {
-      hits: record.settled.count(each => each.job.task == id and each.is_hit),
-      misses: record.settled.count(each => each.job.task == id and not each.is_hit),
-      violations: record.broken.count(each => each.job.task == id),
     }
   }
 }

@@ -1,61 +1,87 @@
 // A slow and obvious scheduler, written from the spec's words. It visits every task at every tick,
 // keeps outcomes in lists, and uses only the package's records and none of its functions.
-import deadlines { Job, Task }
+import deadlines { History, Job, Outcome, Tally, Task, Violation }
 
-pub data Settled { job: Job, time: Int, is_hit: Bool }
-
-pub data Broken { job: Job, time: Int, competing: List<Job> }
-
-// What a scheduler did: the job that had each tick, and every outcome and violation in order.
-pub data Record { ticks: List<Job?> = [], settled: List<Settled> = [], broken: List<Broken> = [] }
+// All that a caller can learn about one outcome.
+pub data Settled { outcome: Outcome, is_hit: Bool, is_violation: Bool, competing: List<Job> }
 
 // `remaining` is for the first job that has no outcome, and is none until that job has competed.
-type Worker { task: Task, outcomes: List<Bool> = [], remaining: Int? = none }
+type Worker { task: Task, outcomes: List<Bool> = [], violations: Int = 0, remaining: Int? = none }
 
 pub type Model {
   workers: List<Worker>,
-  now: Int = 0,
-  queue: List<Job> = [],  // The jobs that wanted the tick which has just ended.
-  pub readonly record: Record = Record {},
+  pub readonly now: Int = 0,
+  pub readonly queue: List<Job> = [],  // The jobs that wanted the tick which has just ended.
 }
 
 pub fn Model.new(tasks: [Task]) -> Model { Model { workers: tasks.map(task => Worker { task }) } }
 
 pub fn Model.set_cost(edit self, id: Size, cost: Int) { @workers[id].task.cost = cost }
 
-pub fn Model.run_until(edit self, until: Int) {
-  @settle_jobs()
-  while @now < until {
-    @queue = @released_jobs().sorted_by(job => (job.spare, job.deadline, job.task))
-    @record.ticks.push(@queue.first())
-    if edit @queue.first() is some(job) { job.remaining -= 1 }
-    for job in @queue { @workers[job.task].remaining = job.remaining }
+pub fn Model.run_until(edit self, until: Int) -> List<Violation> {
+  var violations = List<Violation>()
+  while @next_violation(until) is some(violation) { violations.push(violation) }
+  violations
+}
 
-    @now += 1
-    @settle_jobs()
+pub fn Model.next_violation(edit self, until: Int) -> Violation? {
+  loop {
+    while @settle_job() is some(Settled { outcome, is_violation, competing, .. }) {
+      if is_violation { return Violation { outcome, competing } }
+    }
+
+    if @now >= until { return none }
+    _ = @tick()
   }
 }
 
-fn Model.settle_jobs(edit self) {
-  for id in 0..@workers.size {
-    loop {
-      job = @oldest_job(id)
-      is_hit = job.remaining == 0
-      is_hopeless = job.release <= @now and @now + job.remaining > job.deadline
-      if not is_hit and not is_hopeless { break }
+// Lets one tick pass, and returns the job that had it, as it was beforehand.
+pub fn Model.tick(edit self) -> Job? {
+  @queue = @released_jobs().sorted_by(job => (job.spare, job.deadline, job.task))
+  chosen: Job? = @queue.first()
+  if edit @queue.first() is some(job) { job.remaining -= 1 }
+  for job in @queue { @workers[job.task].remaining = job.remaining }
 
-      @workers[id].outcomes.push(is_hit)
-      @workers[id].remaining = none
-      @record.settled.push(Settled { job, time: @now, is_hit })
-      if not keeps_promise(@workers[id].task, @workers[id].outcomes) {
-        @record.broken.push(Broken {
-          job,
-          time: @now,
-          competing: @queue.filter(other => other != job),
-        })
-      }
-    }
+  @now += 1
+  chosen
+}
+
+// Records the outcome of the first job that's finished or hopeless, if there is one.
+pub fn Model.settle_job(edit self) -> Settled? {
+  for id in 0..@workers.size {
+    job = @oldest_job(id)
+    is_hit = job.remaining == 0
+    is_hopeless = job.release <= @now and @now + job.remaining > job.deadline
+    if not is_hit and not is_hopeless { continue }
+
+    edit worker = @workers[id]
+    worker.outcomes.push(is_hit)
+    worker.remaining = none
+    is_violation = not keeps_promise(worker.task, worker.outcomes)
+    worker.violations += Int(is_violation)
+
+    outcome = Outcome { job, time: @now, history: @history(id) }
+    competing = @queue.filter(other => other != job)
+    return Settled { outcome, is_hit, is_violation, competing }
   }
+
+  none
+}
+
+pub fn Model.history(self, id: Size) -> History {
+  worker = @workers[id]
+  var bits = u64.max_value()
+  for age, is_hit in worker.outcomes.last_items(64).reversed() {
+    if not is_hit { bits -= u64(1) << age }
+  }
+
+  History { promise: worker.task.promise, bits }
+}
+
+pub fn Model.tally(self, id: Size) -> Tally {
+  Worker { outcomes, violations, .. } = @workers[id]
+  hits = outcomes.count(is_hit => is_hit)
+  Tally { hits, misses: outcomes.size - hits, violations }
 }
 
 fn Model.released_jobs(self) -> List<Job> {
@@ -63,7 +89,7 @@ fn Model.released_jobs(self) -> List<Job> {
 }
 
 fn Model.oldest_job(self, id: Size) -> Job {
-  Worker { task, outcomes, remaining } = @workers[id]
+  Worker { task, outcomes, remaining, .. } = @workers[id]
   release = task.start + outcomes.size * task.period
 
   Job {
