@@ -21,6 +21,6 @@
 - A job that's too long for its deadline is accepted, and is dropped at its release.
 - A deadline may be longer than the period. A task's jobs then run and are recorded in order, so a later job's miss is recorded only after the earlier job's outcome.
 - The competing jobs are those that wanted the tick before the violation, most urgent first. That includes one that finished or was dropped at the same time, and not one that's released just then. A task competes with only its oldest job.
-- Outcomes at the same time come in the order of the tasks.
-- A new cost leaves alone a job that has already competed for the processor.
-- The clock never goes back. Running up to an earlier time doesn't move it.
+- Outcomes at the same time come in the order of the tasks. If a cost is changed between two of them, the next is still the first task's that's due, which may now be an earlier task.
+- A new cost leaves alone a job that has already competed for the processor. Any other job gets it, even one that was about to be dropped.
+- The clock never goes back. Running up to an earlier time doesn't move it, but still returns the outcomes that are already due.

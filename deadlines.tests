@@ -146,3 +146,32 @@ test "the clock stops at each violation when they're taken one at a time" {
   expect plow.next_violation(100)?.outcome.time == 16 and plow.now == 16
   expect plow.next_violation(100)?.outcome.time == 26 and plow.now == 26
 }
+
+fn broken_jobs(violations: [Violation]) -> Text {
+  violations.map(violation => "{label(violation.outcome.job)}@{violation.outcome.time}").join(" ")
+}
+
+// Three jobs are due to be dropped at time 2. This has stopped after the first of them, b0.
+fn stopped_between_outcomes() -> Scheduler {
+  late = Task { ..task(1, 1, 2, 3), start: 2 }
+  var plow = Scheduler.new([task(1, 1, 2, 2), task(1, 1, 2, 1), task(1, 1, 2, 1), late])
+  expect plow.next_violation(9) is some(first) and broken_jobs([first]) == "b0@2"
+  plow
+}
+
+test "outcomes that are already due are returned, even by a run up to an earlier time" {
+  var plow = stopped_between_outcomes()
+  expect broken_jobs(plow.run_until(each(0, 2))) == "c0@2 d0@2" and plow.now == 2
+}
+
+test "between outcomes, a lower cost saves a job that hasn't competed" {
+  var plow = stopped_between_outcomes()
+  plow.set_cost(3, 2)
+  expect broken_jobs(plow.run_until(2)) == "c0@2"
+}
+
+test "between outcomes, a higher cost can drop an earlier task's next job" {
+  var plow = stopped_between_outcomes()
+  plow.set_cost(0, 3)
+  expect broken_jobs(plow.run_until(2)) == "a1@2 c0@2 d0@2"
+}

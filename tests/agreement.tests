@@ -170,3 +170,71 @@ test "a job that a new cost makes hopeless is reported with the last tick's jobs
   task = Task.new(Promise { hits: 1, window: 1 }, 4, 2)
   expect_agreement([task, task], [:pass(4), :set_cost(0, 5), :pass(0)])
 }
+
+// One call, which may leave outcomes still to come. Its ticks are counted from now, and may be
+// negative.
+type Call = run(Way, Int) | set_cost(Size, Int)
+
+fn Pair.make_call(edit self, call: Call) {
+  match call {
+    :run(way, ticks) => {
+      until = max(0, @model.now + ticks)
+      match way {
+        :run_until => @run_until(until)
+        :next_violation => _ = @next_violation(until)
+        :step => _ = @step(until)
+      }
+    }
+    :set_cost(id, cost) => @set_cost(id, cost)
+  }
+}
+
+test "a caller may stop after any call, and go on by any other" (seed: u32) {
+  var rng = random.new(seed)
+  tasks = List.filled_by(1 + rng.below(6), _ => random_task(edit rng, 3, 5))
+  var pair = Pair.new(tasks)
+  for _ in 0..150 {
+    ticks = rng.below(9) - 2
+    pair.make_call(match rng.below(8) {
+      0 => :run(:run_until, ticks)
+      1..=3 => :run(:next_violation, ticks)
+      4..=5 => :run(:step, ticks)
+      else => :set_cost(rng.below(tasks.size), 1 + rng.below(8))
+    })
+  }
+}
+
+fn try_every_sequence(pair: Pair, calls: [Call], length: Int) {
+  if length == 0 {
+    var rest = copy pair
+    rest.run_until(rest.model.now + 6)
+    return
+  }
+
+  for call in calls {
+    var next = copy pair
+    next.make_call(call)
+    try_every_sequence(next, calls, length - 1)
+  }
+}
+
+test "any three calls agree with the model, between outcomes that come at the same time" {
+  // At time 2, the first task finishes a job and the other three each break a promise. Only the
+  // last of those jobs hasn't competed.
+  strict = Task.new(Promise { hits: 1, window: 1 }, 2, 2)
+  short = Task { ..strict, cost: 1 }
+  var pair = Pair.new([strict, short, short, Task { ..strict, cost: 3, start: 2 }])
+  expect pair.next_violation(9) and pair.plow.now == 2
+  expect List.filled_by(4, id => pair.plow.tally(id).violations) == [0, 1, 0, 0]
+
+  var calls = List<Call>()
+  for way in Way.all {
+    for ticks in [-1, 0, 3] { calls.push(:run(way, ticks)) }
+  }
+
+  for id in 0..4 {
+    for cost in [1, 3] { calls.push(:set_cost(id, cost)) }
+  }
+
+  try_every_sequence(pair, calls, 3)
+}
