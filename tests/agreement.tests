@@ -149,6 +149,11 @@ test "many tasks agree with the model" (seed: u32) {
   ])
 }
 
+test "long lists of competing jobs agree with the model" {
+  var rng = random.new(1)
+  expect_agreement(List.filled_by(200, _ => random_task(edit rng, 4, 60)), [:pass(12)])
+}
+
 test "every pair of tiny tasks agrees with the model" {
   var tasks = List<Task>()
   for (hits, window) in [(1, 1), (1, 2), (2, 3)] {
