@@ -55,7 +55,11 @@ pub fn History.record(edit self, is_hit: Bool) {
 }
 
 // How many of the jobs in the promise's window were hits.
-pub fn History.recent_hits(self) -> Int { count_newest(@bits, @promise.window) }
+pub fn History.recent_hits(self) -> Int {
+  claim result == hits_among(@bits, @promise.window)
+
+  count_newest(@bits, @promise.window)
+}
 
 pub fn History.is_broken(self) -> Bool {
   claim result == has_too_few_hits(self)

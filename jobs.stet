@@ -1,5 +1,5 @@
 // Tasks, the jobs that they release, and what can happen to a job.
-import ./history { History, Promise, Spare }
+import ./history { History, Promise, Spare, has_too_few_hits }
 
 // Time is counted in ticks, of whatever length the caller likes. This many nanoseconds is 36 years,
 // and it leaves room in an Int for a time plus a period plus a deadline.
@@ -17,6 +17,8 @@ pub data Task { promise: Promise, period: Span, cost: Span, deadline: Span, star
 
 // A task whose jobs are each due when the next is released.
 pub fn Task.new(promise: Promise, period: Span, cost: Span) -> Task {
+  claim result == Task { promise, period, cost, deadline: period, start: 0 }
+
   Task { promise, period, cost, deadline: period }
 }
 
@@ -38,10 +40,18 @@ pub data Run { job: Job, start: Time, end: Time }
 // A job finished or was dropped at `time`. The history includes that outcome.
 pub data Outcome { job: Job, time: Time, history: History }
 
-pub fn Outcome.is_hit(self) -> Bool { @history.was_hit(0) }
+pub fn Outcome.is_hit(self) -> Bool {
+  claim result == has_bit(@history.bits, 0)
+
+  @history.was_hit(0)
+}
 
 // Whether the run of jobs that ends with this one has too few hits. This one may itself be a hit.
-pub fn Outcome.is_violation(self) -> Bool { @history.is_broken() }
+pub fn Outcome.is_violation(self) -> Bool {
+  claim result == has_too_few_hits(@history)
+
+  @history.is_broken()
+}
 
 pub type Event = ran(Run) | settled(Outcome)
 

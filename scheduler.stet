@@ -36,16 +36,22 @@ pub fn Scheduler.new(tasks: [Task]) -> Scheduler {
   Scheduler { now: 0, slots, ready: Tournament.new(tasks.size), timers, running: none }
 }
 
-pub fn Scheduler.task_count(self) -> Size { @slots.size }
+pub fn Scheduler.task_count(self) -> Size {
+  claim result == @slots.size
+
+  @slots.size
+}
 
 pub fn Scheduler.history(self, task: Size) -> History {
   require task < @task_count()
+  claim result == @slots[task].history
 
   @slots[task].history
 }
 
 pub fn Scheduler.tally(self, task: Size) -> Tally {
   require task < @task_count()
+  claim result == @slots[task].tally
 
   @slots[task].tally
 }
