@@ -1,7 +1,7 @@
 // Simulates one processor that any job can be preempted from. Time jumps from each event to the
 // next, so the work depends on the number of jobs and not on the number of ticks.
 import ./history { History, has_too_few_hits }
-import ./jobs { Event, Job, Outcome, Run, Span, Tally, Task, Time, Violation }
+import ./jobs { Event, Job, Outcome, Run, Span, Tally, Task, Time, Violation, max_time }
 import ./keys
 import ./slot { Slot }
 import ./tournament { Tournament, absent }
@@ -78,6 +78,7 @@ pub fn Scheduler.set_cost(edit self, task: Size, cost: Span) {
 // Runs the tasks up to a time, and reports each promise that's broken on the way. A report may list
 // every task, so use `next_violation` where there are many of both.
 pub fn Scheduler.run_until(edit self, until: Time) -> List<Violation> {
+  claim terminates
   claim @now == max(old @now, until) and @slots.size == old @slots.size
 
   // Each report is of a window with too few hits, and there's one for each that `step` counted.
@@ -87,12 +88,19 @@ pub fn Scheduler.run_until(edit self, until: Time) -> List<Violation> {
   }
 
   var violations = List<Violation>()
-  while @next_violation(until) is some(violation) { violations.push(violation) }
+  while @next_violation(until) is some(violation) {
+    decreases @events_left()
+
+    violations.push(violation)
+  }
+
   violations
 }
 
 // Runs the tasks until a promise is broken, or returns none if they reach `until` first.
 pub fn Scheduler.next_violation(edit self, until: Time) -> Violation? {
+  claim terminates
+  claim if result is not none { @events_left() < (old self).events_left() }
   claim old @now <= @now <= max(old @now, until) and @slots.size == old @slots.size
   claim if result is some(violation) {
     has_too_few_hits(violation.outcome.history)
@@ -107,6 +115,9 @@ pub fn Scheduler.next_violation(edit self, until: Time) -> Violation? {
   }
 
   while @step(until) is some(event) {
+    decreases @events_left()
+    invariant @events_left() <= (old self).events_left()
+
     if event is :settled(outcome) and outcome.is_violation() {
       return Violation { outcome, competing: @competing_with(outcome.job) }
     }
@@ -131,6 +142,7 @@ pub fn Scheduler.step(edit self, until: Time) -> Event? {
 
   claim never allocates
   claim terminates
+  claim if result is not none { @events_left() < (old self).events_left() }
   claim @slots.size == before.size and old @now <= @now <= max(old @now, until)
 
   // Only a job that's been released and can still finish is given time, and no more than it needs.
@@ -289,6 +301,14 @@ fn Scheduler.settle(edit self, id: Size) -> Outcome {
   @ready.set(id, absent)
   @timers.set(id, @slots[id].timer(@now))
   outcome
+}
+
+// A limit on the events still to come. Each run uses up a tick, and each outcome moves a task on to
+// a later release.
+spec fn Scheduler.events_left(self) -> Int {
+  claim result >= 0
+
+  max_time - @now + @slots.sum(slot => 3 * max_time - slot.job.release)
 }
 
 spec fn count_waiting(slots: [Slot]) -> Int {
