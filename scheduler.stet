@@ -3,6 +3,7 @@
 import ./history { History, has_too_few_hits }
 import ./jobs { Event, Job, Outcome, Run, Span, Tally, Task, Time, Violation, max_time }
 import ./keys
+import ./rules { State, goes_first, has_same_work, is_open, is_right_step }
 import ./slot { Slot }
 import ./tournament { Tournament, absent }
 
@@ -138,60 +139,12 @@ pub fn Scheduler.competing_with(self, job: Job) -> List<Job> {
 // Returns the next event, or none once the clock has reached `until` and every outcome up to then
 // has been returned. A job that keeps the processor may have its time split over several runs.
 pub fn Scheduler.step(edit self, until: Time) -> Event? {
-  spec before = old @slots
-
   claim never allocates
   claim terminates
   claim if result is not none { @events_left() < (old self).events_left() }
-  claim @slots.size == before.size and old @now <= @now <= max(old @now, until)
-
-  // Only a job that's been released and can still finish is given time, and no more than it needs.
-  claim if result is some(:ran(run)) {
-    run.job == before[run.job.task].job
-      and max(old @now, run.job.release) <= run.start < run.end == @now
-      and run.end <= run.start + run.job.remaining <= run.job.deadline
-  }
-
-  // No job that's released before the run ends is more urgent.
-  claim if result is some(:ran(run)) {
-    every slot in before {
-      if slot.job.release < run.end { goes_first(run.job, slot.job) }
-    }
-  }
-
-  // A job is settled only if it's finished in time, or can no longer finish.
-  claim if result is some(:settled(outcome)) {
-    outcome.job == before[outcome.job.task].job
-      and outcome.job.release <= outcome.time == @now
-      and if outcome.job.remaining == 0 {
-        @now <= outcome.job.deadline
-      } else {
-        @now + outcome.job.remaining > outcome.job.deadline
-      }
-  }
-
-  // When the clock stops or a run begins, no job that's finished or hopeless is left unsettled.
-  claim if result is none {
-    @now >= until and every slot in before { is_open(slot.job, @now) }
-  }
-
-  claim if result is some(:ran(run)) {
-    every slot in before { is_open(slot.job, run.start) }
-  }
-
-  // The processor is idle only while no job has been released.
-  claim every slot in before {
-    (if result is some(:ran(run)) { run.start } else { @now }) <= max(old @now, slot.job.release)
-  }
-
-  // The event is all that happened.
-  claim every id, slot in @slots {
-    match result {
-      some(:ran(run)) if run.job.task == id => slot.has_worked(before[id], run.end - run.start)
-      some(:settled(outcome)) if outcome.job.task == id => slot.has_recorded(before[id], outcome)
-      else => slot.has_worked(before[id], 0)
-    }
-  }
+  claim @slots.size == old @slots.size and old @now <= @now <= max(old @now, until)
+  claim if result is none { @now >= until }
+  claim is_right_step((old self).state(), result, @state())
 
   @wait_for_work(until)
   if @next_to_settle() is some(id) { return :settled(@settle(id)) }
@@ -303,6 +256,8 @@ fn Scheduler.settle(edit self, id: Size) -> Outcome {
   outcome
 }
 
+spec fn Scheduler.state(self) -> State { State { now: @now, slots: @slots } }
+
 // A limit on the events still to come. Each run uses up a tick, and each outcome moves a task on to
 // a later release.
 spec fn Scheduler.events_left(self) -> Int {
@@ -315,23 +270,6 @@ spec fn count_waiting(slots: [Slot]) -> Int {
   claim result >= 0
 
   slots.count(slot => slot.stage == :waiting)
-}
-
-spec fn has_same_work(after: [Slot], before: [Slot]) -> Bool {
-  after.size == before.size and every id, slot in after { slot.has_worked(before[id], 0) }
-}
-
-// The spec's order: the fewest misses to spare, and then the earlier deadline. The order of the
-// tasks settles what's left.
-spec fn goes_first(a: Job, b: Job) -> Bool {
-  if a.spare != b.spare { return a.spare < b.spare }
-  if a.deadline != b.deadline { return a.deadline < b.deadline }
-  a.task <= b.task
-}
-
-// Whether a job has work left, and either isn't released yet or could still finish.
-spec fn is_open(job: Job, now: Int) -> Bool {
-  job.remaining > 0 and (now < job.release or now + job.remaining <= job.deadline)
 }
 
 spec fn reports_of(violations: [Violation], task: Int) -> Int {

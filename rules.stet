@@ -1,0 +1,98 @@
+// The scheduling rules, as what one step may do. Only proofs use this file.
+import ./jobs { Event, Job, Outcome, Run, Time }
+import ./slot { Slot }
+
+// All that the rules need to know of a scheduler. Its queues are only an index of this.
+pub spec data State { now: Time, slots: List<Slot> }
+
+pub spec fn is_right_step(before: State, event: Event?, after: State) -> Bool {
+  match event {
+    some(:ran(run)) => is_right_run(before, run, after)
+    some(:settled(outcome)) => is_right_outcome(before, outcome, after)
+    none => is_right_pause(before, after)
+  }
+}
+
+spec fn is_right_run(before: State, run: Run, after: State) -> Bool {
+  Run { job, start, end } = run
+
+  // Only a job that's been released and can still finish is given time, and no more than it needs.
+  can_use_time = before.has_job(job)
+    and job.release <= start < end
+    and end <= start + job.remaining <= job.deadline
+
+  // No job that's released before the run ends is more urgent.
+  is_most_urgent = every slot in before.slots {
+    if slot.job.release < end { goes_first(job, slot.job) }
+  }
+
+  is_all_that_happened = after.now == end
+    and after.slots.size == before.slots.size
+    and every id, slot in after.slots {
+      slot.has_worked(before.slots[id], if id == job.task { end - start } else { 0 })
+    }
+
+  before.may_idle_until(start)
+    and before.has_nothing_due(start)
+    and can_use_time
+    and is_most_urgent
+    and is_all_that_happened
+}
+
+spec fn is_right_outcome(before: State, outcome: Outcome, after: State) -> Bool {
+  Outcome { job, time, .. } = outcome
+
+  // A job is settled only if it's finished in time, or can no longer finish.
+  is_due = before.has_job(job)
+    and job.release <= time
+    and if job.remaining == 0 { time <= job.deadline } else { time + job.remaining > job.deadline }
+
+  is_all_that_happened = after.now == time
+    and after.slots.size == before.slots.size
+    and every id, slot in after.slots {
+      if id == job.task {
+        slot.has_recorded(before.slots[id], outcome)
+      } else {
+        slot.has_worked(before.slots[id], 0)
+      }
+    }
+
+  before.may_idle_until(time) and is_due and is_all_that_happened
+}
+
+spec fn is_right_pause(before: State, after: State) -> Bool {
+  before.may_idle_until(after.now)
+    and before.has_nothing_due(after.now)
+    and has_same_work(after.slots, before.slots)
+}
+
+spec fn State.has_job(self, job: Job) -> Bool {
+  job.task < @slots.size and @slots[job.task].job == job
+}
+
+// The processor is idle only while no job has been released.
+spec fn State.may_idle_until(self, time: Int) -> Bool {
+  @now <= time and every slot in @slots { time <= max(@now, slot.job.release) }
+}
+
+// No job that's finished or hopeless at that time is left unsettled.
+pub spec fn State.has_nothing_due(self, time: Int) -> Bool {
+  every slot in @slots { is_open(slot.job, time) }
+}
+
+pub spec fn has_same_work(after: [Slot], before: [Slot]) -> Bool {
+  after.size == before.size and every id, slot in after { slot.has_worked(before[id], 0) }
+}
+
+// The spec's order: the fewest misses to spare, and then the earlier deadline. The order of the
+// tasks settles what's left.
+pub spec fn goes_first(a: Job, b: Job) -> Bool {
+  if a.spare != b.spare { return a.spare < b.spare }
+  if a.deadline != b.deadline { return a.deadline < b.deadline }
+  a.task <= b.task
+}
+
+// Whether a job has work left, and either isn't released yet or could still finish.
+pub spec fn is_open(job: Job, now: Int) -> Bool {
+  job.remaining > 0 and (now < job.release or now + job.remaining <= job.deadline)
+}
