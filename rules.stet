@@ -26,6 +26,9 @@ spec fn is_right_run(before: State, run: Run, after: State) -> Bool {
     if slot.job.release < end { goes_first(job, slot.job) }
   }
 
+  // The run doesn't go past the first moment at which another job can no longer finish.
+  delays_no_miss = every id, slot in before.slots { id == job.task or is_open(slot.job, end - 1) }
+
   is_all_that_happened = after.now == end
     and after.slots.size == before.slots.size
     and every id, slot in after.slots {
@@ -36,6 +39,7 @@ spec fn is_right_run(before: State, run: Run, after: State) -> Bool {
     and before.has_nothing_due(start)
     and can_use_time
     and is_most_urgent
+    and delays_no_miss
     and is_all_that_happened
 }
 
@@ -47,6 +51,9 @@ spec fn is_right_outcome(before: State, outcome: Outcome, after: State) -> Bool 
     and job.release <= time
     and if job.remaining == 0 { time <= job.deadline } else { time + job.remaining > job.deadline }
 
+  // Outcomes at the same time come in the order of the tasks.
+  is_first_due = every id, slot in before.slots { id >= job.task or is_open(slot.job, time) }
+
   is_all_that_happened = after.now == time
     and after.slots.size == before.slots.size
     and every id, slot in after.slots {
@@ -57,7 +64,7 @@ spec fn is_right_outcome(before: State, outcome: Outcome, after: State) -> Bool 
       }
     }
 
-  before.may_idle_until(time) and is_due and is_all_that_happened
+  before.may_idle_until(time) and is_due and is_first_due and is_all_that_happened
 }
 
 spec fn is_right_pause(before: State, after: State) -> Bool {
