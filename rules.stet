@@ -7,9 +7,10 @@ pub spec data State { now: Time, slots: List<Slot> }
 
 pub spec fn is_right_step(before: State, event: Event?, after: State) -> Bool {
   match event {
-    some(:ran(run)) => is_right_run(before, run, after)
-    some(:settled(outcome)) => is_right_outcome(before, outcome, after)
-    none => is_right_pause(before, after)
+    some(:ran(run)) => is_right_run(before, run, after) and all_have_competed(after)
+    some(:settled(outcome)) =>
+      is_right_outcome(before, outcome, after) and none_has_competed(before, after)
+    none => is_right_pause(before, after) and none_has_competed(before, after)
   }
 }
 
@@ -72,6 +73,48 @@ spec fn is_right_pause(before: State, after: State) -> Bool {
     and before.has_nothing_due(after.now)
     and has_same_work(after.slots, before.slots)
 }
+
+// After a run, the contenders are exactly the jobs that were released in time for its last tick.
+pub spec fn all_have_competed(after: State) -> Bool {
+  every slot in after.slots {
+    if slot.job.release < after.now {
+      slot.has_competed() and slot.contender(after.now) == slot.job
+    } else {
+      not slot.has_competed() and slot.contender(after.now) is none
+    }
+  }
+}
+
+// With no run, the contenders stay as they were, even one that's settled. An idle tick has none.
+pub spec fn none_has_competed(before: State, after: State) -> Bool {
+  after.slots.size == before.slots.size and every id, slot in after.slots {
+    earlier = before.slots[id]
+    slot.has_competed() == (earlier.has_competed() and slot.job.number == earlier.job.number)
+      and slot.contender(after.now)
+        == if after.now == before.now { earlier.contender(before.now) } else { none }
+  }
+}
+
+// The list has every contender but `job`, once each and most urgent first, and nothing else.
+pub spec fn State.lists_competitors(self, job: Job, listed: [Job]) -> Bool {
+  has_only_those = every other in listed {
+    other.task < @slots.size
+      and @slots[other.task].contender(@now) == other
+      and not is_same_job(other, job)
+  }
+
+  has_them_all = every slot in @slots {
+    if slot.contender(@now) is some(other) { is_same_job(other, job) or listed.has(other) }
+  }
+
+  is_in_order = every later in 0..listed.size {
+    every earlier in 0..later { not goes_first(listed[later], listed[earlier]) }
+  }
+
+  has_only_those and has_them_all and is_in_order
+}
+
+spec fn is_same_job(a: Job, b: Job) -> Bool { a.task == b.task and a.number == b.number }
 
 spec fn State.has_job(self, job: Job) -> Bool {
   job.task < @slots.size and @slots[job.task].job == job

@@ -3,7 +3,9 @@
 import ./history { History, has_too_few_hits }
 import ./jobs { Event, Job, Outcome, Run, Span, Tally, Task, Time, Violation, max_time }
 import ./keys
-import ./rules { State, goes_first, has_same_work, is_open, is_right_step }
+import ./rules {
+  State, all_have_competed, goes_first, has_same_work, is_open, is_right_step, none_has_competed,
+}
 import ./slot { Slot }
 import ./tournament { Tournament, absent }
 
@@ -130,6 +132,8 @@ pub fn Scheduler.next_violation(edit self, until: Time) -> Violation? {
 // The other jobs that wanted the processor in the tick before `now`, most urgent first. So unless
 // `job` had that tick, the first of them did.
 pub fn Scheduler.competing_with(self, job: Job) -> List<Job> {
+  claim @state().lists_competitors(job, result)
+
   var others = @slots.filter_map(slot => slot.contender(@now))
   others.retain(other => other.task != job.task or other.number != job.number)
   others.sort_by(other => keys.priority(other))
@@ -160,14 +164,18 @@ pub fn Scheduler.step(edit self, until: Time) -> Event? {
 fn Scheduler.wait_for_work(edit self, until: Time) {
   claim has_same_work(@slots, old @slots) and old @now <= @now <= max(old @now, until)
   claim every slot in @slots { @now <= max(old @now, slot.job.release) }
-  claim @next_to_settle() is not none
-    or @now >= until
-    or @next_due() > @now and @ready.lowest() != absent
+  claim if @next_to_settle() is not none or @now >= until {
+    @slots == old @slots
+  } else {
+    @next_due() > @now and @ready.lowest() != absent
+  }
 
   while @now < until and @next_to_settle() is none {
     decreases (until - @now, count_waiting(@slots))
     invariant has_same_work(@slots, old @slots) and old @now <= @now <= max(old @now, until)
     invariant every slot in @slots { @now <= max(old @now, slot.job.release) }
+    invariant @slots == old @slots
+      or @now < until and @state().has_nothing_due(@now) and @ready.lowest() != absent
 
     if @next_due() == @now {
       @admit(keys.task_of(@timers.lowest()))
@@ -212,7 +220,7 @@ fn Scheduler.admit(edit self, id: Size) {
   proved require id < @slots.size and @slots[id].stage == :waiting
   proved require @slots[id].job.release <= @now < @slots[id].job.hopeless_at()
   claim has_same_work(@slots, old @slots) and @now == old @now
-  claim count_waiting(@slots) == count_waiting(old @slots) - 1
+  claim count_waiting(@slots) == count_waiting(old @slots) - 1 and @ready.lowest() != absent
 
   edit slot = @slots[id]
   slot.stage = :ready
@@ -239,6 +247,7 @@ fn Scheduler.switch_to(edit self, id: Size) {
 
 fn Scheduler.run(edit self, id: Size, end: Time) -> Run {
   proved require @running == id and @now < end <= @next_due()
+  claim all_have_competed(@state())
 
   run = Run { job: @slots[id].job, start: @now, end }
   @slots[id].job.remaining -= end - @now
@@ -248,6 +257,7 @@ fn Scheduler.run(edit self, id: Size, end: Time) -> Run {
 
 fn Scheduler.settle(edit self, id: Size) -> Outcome {
   proved require id < @slots.size and @slots[id].job.release <= @now
+  claim none_has_competed((old self).state(), @state())
 
   outcome = @slots[id].settle(@now)
   if @running == id { @running = none }

@@ -72,6 +72,9 @@ pub fn Slot.contender(self, now: Time) -> Job? {
   if @departed is some(departure) and departure.time == now { departure.job } else { none }
 }
 
+// Whether the job has wanted any tick so far. The rules of a step say just when this changes.
+pub spec fn Slot.has_competed(self) -> Bool { @stage != :waiting }
+
 pub spec fn Slot.is_sound(self, now: Int) -> Bool {
   @history.promise == @task.promise
     and @job.spare == @history.spare()
@@ -81,6 +84,7 @@ pub spec fn Slot.is_sound(self, now: Int) -> Bool {
     and @tally.misses >= 0
     and @tally.hits + @tally.misses == @job.number
     and 0 <= @tally.violations <= @job.number
+    and (if @departed is some(last) { last.time <= now and last.job.task == @job.task })
     and match @stage {
       :waiting => @job.remaining > 0
       :ready => @job.remaining > 0 and @job.release <= now <= @job.deadline - @job.remaining + 1
@@ -96,6 +100,7 @@ pub spec fn Slot.is_new(self, task: Task) -> Bool {
     and @job.number == 0
     and @job.release == task.start
     and @job.remaining == task.cost
+    and @contender(0) is none
 }
 
 // The job has been given some ticks, and the task's record is as it was.
@@ -108,7 +113,7 @@ pub spec fn Slot.has_worked(self, before: Slot, ticks: Int) -> Bool {
 }
 
 pub spec fn Slot.has_new_cost(self, before: Slot, cost: Span) -> Bool {
-  remaining = if before.stage == :waiting { cost } else { before.job.remaining }
+  remaining = if before.has_competed() { before.job.remaining } else { cost }
   self
     == Slot { ..before, task: Task { ..before.task, cost }, job: Job { ..before.job, remaining } }
 }
