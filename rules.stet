@@ -1,5 +1,5 @@
 // The scheduling rules, as what one step may do. Only proofs use this file.
-import ./jobs { Event, Job, Outcome, Run, Time }
+import ./jobs { Event, Job, Outcome, Run, Span, Time }
 import ./slot { Slot }
 
 // All that the rules need to know of a scheduler. Its queues are only an index of this.
@@ -12,6 +12,15 @@ pub spec fn is_right_step(before: State, event: Event?, after: State) -> Bool {
       is_right_outcome(before, outcome, after) and none_has_competed(before, after)
     none => is_right_pause(before, after) and none_has_competed(before, after)
   }
+}
+
+// Only the task's cost and its waiting job can change, so no outcome is lost or made up.
+pub spec fn is_right_cost_change(before: State, task: Size, cost: Span, after: State) -> Bool {
+  after.now == before.now
+    and after.slots.size == before.slots.size
+    and every id, slot in after.slots {
+      if id == task { slot.has_new_cost(before.slots[id], cost) } else { slot == before.slots[id] }
+    }
 }
 
 spec fn is_right_run(before: State, run: Run, after: State) -> Bool {

@@ -8,6 +8,7 @@ import ./rules {
 }
 import ./slot { Slot }
 import ./tournament { Tournament, absent }
+import ./traces { Change, leads_to, traces_join }
 
 pub type Scheduler {
   pub readonly now: Time,
@@ -15,7 +16,11 @@ pub type Scheduler {
   ready: Tournament,   // The priority of each job that's competing.
   timers: Tournament,  // The next thing that will happen to each task's job.
   running: Size?,      // The task that last had the processor, until its job is settled.
+  trace: ProofOnly<List<Change>> = proof_only([]),
 }
+  // Whatever a caller does, the state only changes by the rules.
+  claim every pub method { @has_come_from(old self) }
+
   claim @ready.entrants() == @slots.size and @timers.entrants() == @slots.size
   claim if @running is some(id) { id < @slots.size }
   claim every id, slot in @slots { slot.job.task == id and slot.is_sound(@now) }
@@ -26,6 +31,7 @@ pub type Scheduler {
   }
 
 pub fn Scheduler.new(tasks: [Task]) -> Scheduler {
+  claim result.trace.is_empty()
   claim result.now == 0 and result.slots.size == tasks.size
   claim every id, slot in result.slots { slot.is_new(tasks[id]) }
 
@@ -63,19 +69,19 @@ pub fn Scheduler.tally(self, task: Size) -> Tally {
 // for the processor keeps its cost.
 pub fn Scheduler.set_cost(edit self, task: Size, cost: Span) {
   require task < @task_count()
+  claim @trace
+    == old @trace
+      + [Change { before: (old self).state(), cause: :new_cost(task, cost), after: @state() }]
 
-  // Only the task's cost and its waiting job can change, so no outcome is lost or made up.
-  claim @now == old @now and @slots.size == old @slots.size
-  claim every id, slot in @slots {
-    if id == task { slot.has_new_cost((old @slots)[id], cost) } else { slot == (old @slots)[id] }
-  }
-
+  spec before = @state()
   edit slot = @slots[task]
   slot.task.cost = cost
-  if slot.stage != :waiting { return }
+  if slot.stage == :waiting {
+    slot.job.remaining = cost
+    @timers.set(task, slot.timer(@now))
+  }
 
-  slot.job.remaining = cost
-  @timers.set(task, slot.timer(@now))
+  @trace = proof_only(@trace + [Change { before, cause: :new_cost(task, cost), after: @state() }])
 }
 
 // Runs the tasks up to a time, and reports each promise that's broken on the way. A report may list
@@ -83,6 +89,8 @@ pub fn Scheduler.set_cost(edit self, task: Size, cost: Span) {
 pub fn Scheduler.run_until(edit self, until: Time) -> List<Violation> {
   claim terminates
   claim @now == max(old @now, until) and @slots.size == old @slots.size
+  claim @state().has_nothing_due(@now)
+  claim @has_only_stepped_since(old self)
 
   // Each report is of a window with too few hits, and there's one for each that `step` counted.
   claim every violation in result { has_too_few_hits(violation.outcome.history) }
@@ -93,6 +101,7 @@ pub fn Scheduler.run_until(edit self, until: Time) -> List<Violation> {
   var violations = List<Violation>()
   while @next_violation(until) is some(violation) {
     decreases @events_left()
+    invariant @has_come_from(old self) and @has_only_stepped_since(old self)
 
     violations.push(violation)
   }
@@ -105,10 +114,11 @@ pub fn Scheduler.next_violation(edit self, until: Time) -> Violation? {
   claim terminates
   claim if result is not none { @events_left() < (old self).events_left() }
   claim old @now <= @now <= max(old @now, until) and @slots.size == old @slots.size
+  claim @has_only_stepped_since(old self)
   claim if result is some(violation) {
     has_too_few_hits(violation.outcome.history)
   } else {
-    @now >= until
+    @now >= until and @state().has_nothing_due(@now)
   }
 
   // No violation is passed over.
@@ -120,6 +130,7 @@ pub fn Scheduler.next_violation(edit self, until: Time) -> Violation? {
   while @step(until) is some(event) {
     decreases @events_left()
     invariant @events_left() <= (old self).events_left()
+    invariant @has_come_from(old self) and @has_only_stepped_since(old self)
 
     if event is :settled(outcome) and outcome.is_violation() {
       return Violation { outcome, competing: @competing_with(outcome.job) }
@@ -143,8 +154,22 @@ pub fn Scheduler.competing_with(self, job: Job) -> List<Job> {
 // Returns the next event, or none once the clock has reached `until` and every outcome up to then
 // has been returned. A job that keeps the processor may have its time split over several runs.
 pub fn Scheduler.step(edit self, until: Time) -> Event? {
+  spec before = (old self).state()
+
   claim never allocates
   claim terminates
+  claim if result is not none { @events_left() < (old self).events_left() }
+  claim @slots.size == old @slots.size and old @now <= @now <= max(old @now, until)
+  claim if result is none { @now >= until and @state().has_nothing_due(@now) }
+  claim is_right_step(before, result, @state())
+  claim @trace == old @trace + [Change { before, cause: :stepped(result), after: @state() }]
+
+  event = @next_event(until)
+  @trace = proof_only(@trace + [Change { before, cause: :stepped(event), after: @state() }])
+  event
+}
+
+fn Scheduler.next_event(edit self, until: Time) -> Event? {
   claim if result is not none { @events_left() < (old self).events_left() }
   claim @slots.size == old @slots.size and old @now <= @now <= max(old @now, until)
   claim if result is none { @now >= until }
@@ -267,6 +292,36 @@ fn Scheduler.settle(edit self, id: Size) -> Outcome {
 }
 
 spec fn Scheduler.state(self) -> State { State { now: @now, slots: @slots } }
+
+spec fn Scheduler.changes_since(self, earlier: Scheduler) -> [Change] {
+  @trace[min(earlier.trace.size, @trace.size)..]
+}
+
+spec fn Scheduler.has_come_from(self, earlier: Scheduler) -> Bool {
+  earlier.trace.is_prefix_of(@trace)
+    and leads_to(earlier.state(), @changes_since(earlier), @state())
+}
+
+spec fn Scheduler.has_only_stepped_since(self, earlier: Scheduler) -> Bool {
+  every change in @changes_since(earlier) { change.cause is :stepped(_) }
+}
+
+proof fn calls_join(first: Scheduler, second: Scheduler, third: Scheduler) {
+  about second.has_come_from(first), third.has_come_from(second)
+
+  require second.has_come_from(first) and third.has_come_from(second)
+
+  claim third.has_come_from(first)
+  claim third.changes_since(first) == second.changes_since(first) + third.changes_since(second)
+
+  traces_join(
+    first.state(),
+    second.changes_since(first),
+    second.state(),
+    third.changes_since(second),
+    third.state(),
+  )
+}
 
 // A limit on the events still to come. Each run uses up a tick, and each outcome moves a task on to
 // a later release.
