@@ -8,7 +8,7 @@ import ./rules {
 }
 import ./slot { Slot }
 import ./tournament { Tournament, absent }
-import ./traces { Change, leads_to, traces_join }
+import ./traces { Change, are_reports_of, leads_to, traces_join }
 
 pub type Scheduler {
   pub readonly now: Time,
@@ -91,6 +91,7 @@ pub fn Scheduler.run_until(edit self, until: Time) -> List<Violation> {
   claim @now == max(old @now, until) and @slots.size == old @slots.size
   claim @state().has_nothing_due(@now)
   claim @has_only_stepped_since(old self)
+  claim are_reports_of(result, @changes_since(old self))
 
   // Each report is of a window with too few hits, and there's one for each that `step` counted.
   claim every violation in result { has_too_few_hits(violation.outcome.history) }
@@ -102,6 +103,7 @@ pub fn Scheduler.run_until(edit self, until: Time) -> List<Violation> {
   while @next_violation(until) is some(violation) {
     decreases @events_left()
     invariant @has_come_from(old self) and @has_only_stepped_since(old self)
+    invariant are_reports_of(violations, @changes_since(old self))
 
     violations.push(violation)
   }
@@ -117,11 +119,18 @@ pub fn Scheduler.next_violation(edit self, until: Time) -> Violation? {
   claim @has_only_stepped_since(old self)
   claim if result is some(violation) {
     has_too_few_hits(violation.outcome.history)
+      and @trace.last() is some(last)
+      and last.is_reported_by(violation)
+      and violation.outcome.time == @now
   } else {
     @now >= until and @state().has_nothing_due(@now)
   }
 
   // No violation is passed over.
+  claim are_reports_of(
+    if result is some(violation) { [violation] } else { [] },
+    @changes_since(old self),
+  )
   claim every id, slot in @slots {
     slot.tally.violations - (old @slots)[id].tally.violations
       == Int(result is some(violation) and violation.outcome.job.task == id)
@@ -131,6 +140,7 @@ pub fn Scheduler.next_violation(edit self, until: Time) -> Violation? {
     decreases @events_left()
     invariant @events_left() <= (old self).events_left()
     invariant @has_come_from(old self) and @has_only_stepped_since(old self)
+    invariant are_reports_of([], @changes_since(old self))
 
     if event is :settled(outcome) and outcome.is_violation() {
       return Violation { outcome, competing: @competing_with(outcome.job) }

@@ -1,7 +1,8 @@
 // A trace is a list of the changes that a scheduler has made. It lets a claim say that a long run
 // is made of steps that each kept the rules. Only proofs use this file, and no trace is ever
 // stored.
-import ./jobs { Event, Span, Violation }
+import ./history { has_too_few_hits }
+import ./jobs { Event, Outcome, Span, Violation }
 import ./rules { State, is_right_cost_change, is_right_step }
 
 pub spec type Cause = stepped(Event?) | new_cost(Size, Span)
@@ -21,6 +22,25 @@ pub spec fn leads_to(start: State, changes: [Change], end: State) -> Bool {
   last.after == end
     and last.keeps_rules()
     and leads_to(start, changes[..changes.size - 1], last.before)
+}
+
+pub spec fn Change.outcome(self) -> Outcome? {
+  if @cause is :stepped(some(:settled(outcome))) { outcome } else { none }
+}
+
+pub spec fn Change.breaks_promise(self) -> Bool {
+  @outcome() is some(outcome) and has_too_few_hits(outcome.history)
+}
+
+// The report has this change's job, time and history, and the jobs that were competing just then.
+pub spec fn Change.is_reported_by(self, report: Violation) -> Bool {
+  @outcome() == report.outcome and @after.lists_competitors(report.outcome.job, report.competing)
+}
+
+// There's one report for each change that breaks a promise, in the same order, and no other.
+pub spec fn are_reports_of(reports: [Violation], changes: [Change]) -> Bool {
+  broken = changes.filter(change => change.breaks_promise())
+  reports.size == broken.size and every at, report in reports { broken[at].is_reported_by(report) }
 }
 
 pub proof fn traces_join(
