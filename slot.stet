@@ -95,7 +95,7 @@ pub spec fn Slot.is_sound(self, now: Int) -> Bool {
 // The task has a clean record, and its first job is untouched.
 pub spec fn Slot.is_new(self, task: Task) -> Bool {
   @task == task
-    and @history.bits == u64.max_value()
+    and @history == History { promise: task.promise, bits: u64.max_value() }
     and @tally == Tally {}
     and @job.number == 0
     and @job.release == task.start

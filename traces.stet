@@ -9,7 +9,7 @@ pub spec type Cause = stepped(Event?) | new_cost(Size, Span)
 
 pub spec data Change { before: State, cause: Cause, after: State }
 
-spec fn Change.keeps_rules(self) -> Bool {
+pub spec fn Change.keeps_rules(self) -> Bool {
   match @cause {
     :stepped(event) => is_right_step(@before, event, @after)
     :new_cost(task, cost) => is_right_cost_change(@before, task, cost, @after)
