@@ -51,7 +51,7 @@ pub fn Slot.timer(self, now: Time) -> i128 {
 pub fn Slot.settle(edit self, now: Time) -> Outcome {
   proved require @is_sound(now) and @job.release <= now
   claim result.job == old @job and result.time == now and @stage == :waiting
-  claim @has_recorded(old self, result) and @job.spare == @history.spare()
+  claim @has_recorded(old self, result)
 
   job = @job
   @history.record(job.remaining == 0)
@@ -134,4 +134,5 @@ pub spec fn Slot.has_recorded(self, before: Slot, outcome: Outcome) -> Bool {
     and @job.release == before.job.release + @task.period
     and @job.deadline == @job.release + @task.deadline
     and @job.remaining == @task.cost
+    and @job.spare == @history.spare()
 }
