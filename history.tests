@@ -41,6 +41,11 @@ test "only numbers that make a promise are accepted" {
 expect "{after(3, 5, "++--+-")}" == "+--+-"
 expect "{Promise { hits: 3, window: 5 }}" == "3 of 5"
 
+test "a window of any width is printed as it was recorded" (outcomes: [Bool; 64]) {
+  marks = outcomes.map(is_hit => if is_hit { "+" } else { "-" }).join("")
+  for window in 1..=64 { expect "{after(1, window, marks)}" == marks[64 - window..] }
+}
+
 fn is_kept(promise: Promise, outcomes: [Bool]) -> Bool {
   outcomes.last_items(promise.window).count(is_hit => is_hit) >= promise.hits
 }
