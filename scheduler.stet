@@ -8,7 +8,7 @@ import ./rules {
 }
 import ./slot { Slot }
 import ./tournament { Tournament, absent }
-import ./traces { Change, are_reports_of, leads_to, traces_join }
+import ./traces { Cause, Change, are_reports_of, leads_to, traces_join }
 
 pub type Scheduler {
   pub readonly now: Time,
@@ -16,6 +16,8 @@ pub type Scheduler {
   ready: Tournament,   // The priority of each job that's competing.
   timers: Tournament,  // The next thing that will happen to each task's job.
   running: Size?,      // The task that last had the processor, until its job is settled.
+
+  // Every step and change of cost so far.
   trace: ProofOnly<List<Change>> = proof_only([]),
 }
   // Whatever a caller does, the state only changes by the rules.
@@ -69,11 +71,8 @@ pub fn Scheduler.tally(self, task: Size) -> Tally {
 // for the processor keeps its cost.
 pub fn Scheduler.set_cost(edit self, task: Size, cost: Span) {
   require task < @task_count()
-  claim @trace
-    == old @trace
-      + [Change { before: (old self).state(), cause: :new_cost(task, cost), after: @state() }]
+  claim @trace == @trace_from(old self, :new_cost(task, cost))
 
-  spec before = @state()
   edit slot = @slots[task]
   slot.task.cost = cost
   if slot.stage == :waiting {
@@ -81,7 +80,7 @@ pub fn Scheduler.set_cost(edit self, task: Size, cost: Span) {
     @timers.set(task, slot.timer(@now))
   }
 
-  @trace = proof_only(@trace + [Change { before, cause: :new_cost(task, cost), after: @state() }])
+  @trace = proof_only(@trace_from(old self, :new_cost(task, cost)))
 }
 
 // Runs the tasks up to a time, and reports each promise that's broken on the way. A report may list
@@ -90,6 +89,8 @@ pub fn Scheduler.run_until(edit self, until: Time) -> List<Violation> {
   claim terminates
   claim @now == max(old @now, until) and @slots.size == old @slots.size
   claim @state().has_nothing_due(@now)
+
+  // It does nothing but take steps, and returns a report of each one that breaks a promise.
   claim @has_only_stepped_since(old self)
   claim are_reports_of(result, @changes_since(old self))
 
@@ -117,6 +118,8 @@ pub fn Scheduler.next_violation(edit self, until: Time) -> Violation? {
   claim if result is not none { @events_left() < (old self).events_left() }
   claim old @now <= @now <= max(old @now, until) and @slots.size == old @slots.size
   claim @has_only_stepped_since(old self)
+
+  // It stops right at the violation, before any other outcome.
   claim if result is some(violation) {
     has_too_few_hits(violation.outcome.history)
       and @trace.last() is some(last)
@@ -140,7 +143,11 @@ pub fn Scheduler.next_violation(edit self, until: Time) -> Violation? {
     decreases @events_left()
     invariant @events_left() <= (old self).events_left()
     invariant @has_come_from(old self) and @has_only_stepped_since(old self)
+
+    // No promise has been broken so far.
     invariant are_reports_of([], @changes_since(old self))
+      and @slots.size == old @slots.size
+      and every id, slot in @slots { slot.tally.violations == (old @slots)[id].tally.violations }
 
     if event is :settled(outcome) and outcome.is_violation() {
       return Violation { outcome, competing: @competing_with(outcome.job) }
@@ -164,18 +171,16 @@ pub fn Scheduler.competing_with(self, job: Job) -> List<Job> {
 // Returns the next event, or none once the clock has reached `until` and every outcome up to then
 // has been returned. A job that keeps the processor may have its time split over several runs.
 pub fn Scheduler.step(edit self, until: Time) -> Event? {
-  spec before = (old self).state()
-
   claim never allocates
   claim terminates
   claim if result is not none { @events_left() < (old self).events_left() }
   claim @slots.size == old @slots.size and old @now <= @now <= max(old @now, until)
   claim if result is none { @now >= until and @state().has_nothing_due(@now) }
-  claim is_right_step(before, result, @state())
-  claim @trace == old @trace + [Change { before, cause: :stepped(result), after: @state() }]
+  claim is_right_step((old self).state(), result, @state())
+  claim @trace == @trace_from(old self, :stepped(result))
 
   event = @next_event(until)
-  @trace = proof_only(@trace + [Change { before, cause: :stepped(event), after: @state() }])
+  @trace = proof_only(@trace_from(old self, :stepped(event)))
   event
 }
 
@@ -303,10 +308,16 @@ fn Scheduler.settle(edit self, id: Size) -> Outcome {
 
 spec fn Scheduler.state(self) -> State { State { now: @now, slots: @slots } }
 
+// The trace that this scheduler should have, if one change has made it from an earlier one.
+spec fn Scheduler.trace_from(self, earlier: Scheduler, cause: Cause) -> [Change] {
+  earlier.trace + [Change { before: earlier.state(), cause, after: @state() }]
+}
+
 spec fn Scheduler.changes_since(self, earlier: Scheduler) -> [Change] {
   @trace[min(earlier.trace.size, @trace.size)..]
 }
 
+// The trace has only grown, and its new changes account for all that's different.
 spec fn Scheduler.has_come_from(self, earlier: Scheduler) -> Bool {
   earlier.trace.is_prefix_of(@trace)
     and leads_to(earlier.state(), @changes_since(earlier), @state())
@@ -316,6 +327,7 @@ spec fn Scheduler.has_only_stepped_since(self, earlier: Scheduler) -> Bool {
   every change in @changes_since(earlier) { change.cause is :stepped(_) }
 }
 
+// What holds across each of two calls holds across both, and so across any number.
 proof fn calls_join(first: Scheduler, second: Scheduler, third: Scheduler) {
   about second.has_come_from(first), third.has_come_from(second)
 
