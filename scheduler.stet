@@ -104,6 +104,8 @@ pub fn Scheduler.run_until(edit self, until: Time) -> List<Violation> {
   while @next_violation(until) is some(violation) {
     decreases @events_left()
     invariant @has_come_from(old self) and @has_only_stepped_since(old self)
+
+    // Each promise that's been broken so far has its report.
     invariant are_reports_of(violations, @changes_since(old self))
 
     violations.push(violation)
@@ -141,7 +143,6 @@ pub fn Scheduler.next_violation(edit self, until: Time) -> Violation? {
 
   while @step(until) is some(event) {
     decreases @events_left()
-    invariant @events_left() <= (old self).events_left()
     invariant @has_come_from(old self) and @has_only_stepped_since(old self)
 
     // No promise has been broken so far.
@@ -212,8 +213,6 @@ fn Scheduler.wait_for_work(edit self, until: Time) {
 
   while @now < until and @next_to_settle() is none {
     decreases (until - @now, count_waiting(@slots))
-    invariant has_same_work(@slots, old @slots) and old @now <= @now <= max(old @now, until)
-    invariant every slot in @slots { @now <= max(old @now, slot.job.release) }
     invariant @slots == old @slots
       or @now < until and @state().has_nothing_due(@now) and @ready.lowest() != absent
 
