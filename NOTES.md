@@ -12,6 +12,8 @@
 4. A task that's said to have n misses to spare can miss its next n jobs and keep its promise, and can't miss n + 1.
 5. Each job is recorded once, in order, and is a hit only if it got all of its time by its deadline.
 6. The processor is never idle while a job that can finish is waiting.
+7. A report lists all of the competing jobs, however many there are.
+8. These rules hold whichever calls move the clock, and each of those calls returns.
 
 ## Other rules that a user would notice
 - A promise needs at least one hit, and its window is at most 64 jobs, since the history is one word.

@@ -55,15 +55,38 @@ Time jumps from one event to the next, and each takes about log n steps for n ta
 A violation's list of competing jobs may have one for every task, and `run_until` keeps all of those lists, so use `next_violation` for a long overload. To skip making them, use `step`, and test each outcome with `is_violation()`.
 
 ## What's proved
-- No released job has fewer misses to spare than the one that's running, or as few and an earlier deadline.
-- A job gets time only if it's been released and can still finish. It's dropped only if it can't, and before any more time is given out.
+These hold for any mix of `step`, `next_violation`, `run_until` and `set_cost`, wherever the caller stops. rules.stet says what one step or change of cost may do, and each of those calls is proved to change the scheduler in no other way (traces.stet).
+
+**The schedule**
+- No released job has fewer misses to spare than the one that's running, or as few and an earlier deadline. The order of the tasks settles a tie.
+- A job gets time only if it's been released and can still finish. It's dropped only if it can't, and at the first moment that it can't.
 - The processor is idle only while no released job is waiting.
-- A task's jobs are recorded once each and in order, and a job is a hit exactly when it got all of its time by its deadline.
-- A violation is counted exactly when an outcome leaves its window with too few hits. `next_violation` and `run_until` return that many reports for each task, and each shows such a window.
+
+**The record**
+- A task's jobs are recorded once each and in order, and a job is a hit exactly when it got all of its time by its deadline. Of the outcomes that are due at one time, the first task's comes next.
+- After a run of any length, `history(task)` has that task's last 64 outcomes, and `tally(task)` counts all of its hits, misses and violations (proved.stet).
 - A task with n misses to spare keeps its promise through n more misses in a row, and not through n + 1.
-- `step` always returns, and never allocates. No call panics if its arguments are in range and there's enough memory.
+
+**The reports**
+- An outcome is a violation exactly when too many of the jobs in its window didn't finish.
+- `next_violation` and `run_until` return one report for each violation on their way, in order, and no others. Each has that outcome's job, time and history. `next_violation` stops right at the first.
+- A list of competing jobs has every other job that wanted the last tick, once each and most urgent first, and nothing else.
+
+**The calls**
+- `step`, `next_violation` and `run_until` always return, and `step` never allocates.
+- Once `run_until` returns, or one of the others returns none, the clock has reached `until` and no outcome is still due.
+- No call panics if its arguments are in range and there's enough memory.
+
+## Where the proofs stop
+- The rules about the schedule and the competing jobs are about each task's oldest job that has no outcome. A job that's queued behind it doesn't compete, and isn't dropped, until its turn.
+- The jobs before a task's first are taken to be hits.
+- Nothing limits how long a call takes, or how much memory its reports need. The figures under Speed are only measured.
+- Nothing says that promises are kept whenever some schedule could keep them, and that isn't so.
 
 ## What's only tested
-Which job and time each report names, the reports' order, and their lists of competing jobs are compared with a model that goes tick by tick (tests/model.tests). So is the whole schedule. How a history is printed has example tests, and test/large.stet runs a million tasks.
+How a history or a promise is printed, and the demo.
 
-Arguments are checked at run time. A number outside its type's range, or a task that isn't in the list, is a panic.
+The proofs share the code's reading of the spec, so the scheduler is also compared with a model that goes tick by tick (tests/model.tests). That checks each call's answer and the state that it leaves, even for a caller who stops between two outcomes, changes a cost and goes on by another call. test/large.stet runs a million tasks, and test/crowded.stet has them all in one report.
+
+## What's checked at run time
+Arguments. A number outside its type's range, or a task that isn't in the list, is a panic.
