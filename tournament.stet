@@ -34,6 +34,37 @@ pub fn Tournament.lowest(self) -> i128 {
   @nodes[1]
 }
 
+// The entrants whose keys are at most `limit`, in no particular order. It takes up to log n steps
+// for each, and doesn't visit the others.
+pub fn Tournament.entrants_up_to(self, limit: i128) -> List<Size> {
+  claim every entrant in result { entrant < @entrants() and @key(entrant) <= limit }
+  claim every entrant in 0..@entrants() { result.count_of(entrant) == Int(@key(entrant) <= limit) }
+
+  spec all = @wanted_below(1, limit)
+  var found = List<Size>(), pending = List<Int>()
+  if not @nodes.is_empty() and @nodes[1] <= limit { pending.push(1) }
+  while pending.pop() is some(top) {
+    decreases all.size - found.size
+    invariant every node in pending { 1 <= node < @nodes.size and @nodes[node] <= limit }
+    invariant found + @wanted_below_each(pending, limit) == all
+
+    // This goes down to the leftmost entrant that's wanted, and leaves any on the right for later.
+    var at = top
+    while at < @entrants() {
+      invariant 1 <= at < @nodes.size and @nodes[at] <= limit
+      invariant every node in pending { 1 <= node < @nodes.size and @nodes[node] <= limit }
+      invariant found + @wanted_below(at, limit) + @wanted_below_each(pending, limit) == all
+
+      at *= 2
+      if @nodes[at] > limit { at += 1 } else if @nodes[at + 1] <= limit { pending.push(at + 1) }
+    }
+
+    found.push(at - @entrants())
+  }
+
+  found
+}
+
 pub fn Tournament.set(edit self, entrant: Size, key: i128) {
   require entrant < @entrants()
   claim @entrants() == (old self).entrants()
@@ -68,4 +99,48 @@ spec fn Tournament.winner_below(self, at: Int) -> Int {
 
   if at >= @entrants() { return at - @entrants() }
   @winner_below(if @nodes[2 * at] == @nodes[at] { 2 * at } else { 2 * at + 1 })
+}
+
+// The entrants under a node whose keys are at most `limit`, from left to right.
+spec fn Tournament.wanted_below(self, at: Int, limit: i128) -> [Int] {
+  decreases @nodes.size - at
+  claim every entrant in result { 0 <= entrant < @entrants() and @key(entrant) <= limit }
+  claim if 1 <= at < @nodes.size and @nodes[at] > limit { result.is_empty() }
+  claim if 1 <= at < @nodes.size {
+    every entrant in 0..@entrants() {
+      result.count_of(entrant)
+        == Int(@key(entrant) <= limit and is_under(@entrants() + entrant, at))
+    }
+  }
+
+  if at < 1 or at >= @nodes.size { return [] }
+  if at < @entrants() {
+    return @wanted_below(2 * at, limit) + @wanted_below(2 * at + 1, limit)
+  }
+
+  if @nodes[at] <= limit { [at - @entrants()] } else { [] }
+}
+
+spec fn Tournament.wanted_below_each(self, stack: [Int], limit: i128) -> [Int] {
+  top = stack.last() else return []
+  @wanted_below(top, limit) + @wanted_below_each(stack[..stack.size - 1], limit)
+}
+
+// Whether a node is `top` or one of its descendants.
+spec fn is_under(node: Int, top: Int) -> Bool {
+  claim if node >= 1 and top == 1 { result }
+  claim if top >= 1 and node < 2 * top { result == (node == top) }
+
+  if node <= max(top, 0) { node == top } else { is_under(node / 2, top) }
+}
+
+// A descendant is under just one of the two children, so no entrant is found twice.
+proof fn under_one_child(node: Int, top: Int) {
+  about is_under(node, top)
+
+  require 1 <= top < node
+
+  claim Int(is_under(node, top)) == Int(is_under(node, 2 * top)) + Int(is_under(node, 2 * top + 1))
+
+  if node / 2 > top { under_one_child(node / 2, top) }
 }

@@ -1,5 +1,6 @@
 expect Tournament.new(0).lowest() == absent
 expect Tournament.new(5).lowest() == absent
+expect Tournament.new(0).entrants_up_to(absent).is_empty()
 
 test "the next lowest key wins when the lowest leaves" {
   var queue = Tournament.new(3)
@@ -19,6 +20,10 @@ test "it agrees with a plain list of any size" (changes: List<(u8, u8?)>) {
       keys[entrant] = if new_key is some(key) { i128(key) } else { absent }
       queue.set(entrant, keys[entrant])
       expect queue.lowest() == keys.min()
+      for limit in [-1, 100, keys[entrant] - 1, keys[entrant]] {
+        wanted = List.filled_by(size, id => id).filter(id => keys[id] <= limit)
+        expect queue.entrants_up_to(limit).sorted() == wanted
+      }
     }
   }
 }
