@@ -1,6 +1,7 @@
-// The keys of the scheduler's two queues. Each packs what it's ordered by into one number, with its
-// task in the lowest bits, so that two are compared without a branch.
-import ./jobs { Job }
+// The keys of the scheduler's two queues. Each packs what it's ordered by into one number, so that
+// two are compared without a branch. A priority or a timer has its task in the lowest bits.
+import ./jobs { Job, Time }
+import ./tournament { absent }
 
 // Every Size is below this, apart from the size of a list too large to exist.
 const task_limit: i128 = 1 << 56
@@ -10,6 +11,10 @@ const word: i128 = 1 << 64
 pub fn priority(job: Job) -> i128 {
   (i128(job.spare) * word + i128(job.deadline)) * task_limit + i128(job.task)
 }
+
+// A job that has left the competition comes after every job that's still in it, and the latest to
+// leave comes first.
+pub fn departure(time: Time) -> i128 { absent - 1 - i128(time) }
 
 // At any one time, every outcome is recorded before any job becomes ready.
 pub type Action = settle | admit

@@ -7,13 +7,13 @@ import ./rules {
   State, all_have_competed, goes_first, has_same_work, is_open, is_right_step, none_has_competed,
 }
 import ./slot { Slot }
-import ./tournament { Tournament, absent }
+import ./tournament { Tournament }
 import ./traces { Cause, Change, are_reports_of, leads_to, traces_join }
 
 pub type Scheduler {
   pub readonly now: Time,
   slots: List<Slot>,
-  ready: Tournament,   // The priority of each job that's competing.
+  ranks: Tournament,   // The priority of each task's competing job, or else when its last one left.
   timers: Tournament,  // The next thing that will happen to each task's job.
   running: Size?,      // The task that last had the processor, until its job is settled.
 
@@ -23,14 +23,12 @@ pub type Scheduler {
   // Whatever a caller does, the state only changes by the rules.
   claim every pub method { @has_come_from(old self) }
 
-  claim @ready.entrants() == @slots.size and @timers.entrants() == @slots.size
+  claim @ranks.entrants() == @slots.size and @timers.entrants() == @slots.size
   claim if @running is some(id) { id < @slots.size }
   claim every id, slot in @slots { slot.job.task == id and slot.is_sound(@now) }
   claim every id, slot in @slots { (slot.stage == :running) == (@running == id) }
   claim every id, slot in @slots { @timers.key(id) == slot.timer(@now) }
-  claim every id, slot in @slots {
-    @ready.key(id) == if slot.stage == :waiting { absent } else { keys.priority(slot.job) }
-  }
+  claim every id, slot in @slots { @ranks.key(id) == slot.rank() }
 
 pub fn Scheduler.new(tasks: [Task]) -> Scheduler {
   claim result.trace.is_empty()
@@ -44,7 +42,7 @@ pub fn Scheduler.new(tasks: [Task]) -> Scheduler {
     slots.push(slot)
   }
 
-  Scheduler { now: 0, slots, ready: Tournament.new(tasks.size), timers, running: none }
+  Scheduler { now: 0, slots, ranks: Tournament.new(tasks.size), timers, running: none }
 }
 
 pub fn Scheduler.task_count(self) -> Size {
@@ -163,10 +161,29 @@ pub fn Scheduler.next_violation(edit self, until: Time) -> Violation? {
 pub fn Scheduler.competing_with(self, job: Job) -> List<Job> {
   claim @state().lists_competitors(job, result)
 
-  var others = @slots.filter_map(slot => slot.contender(@now))
-  others.retain(other => other.task != job.task or other.number != job.number)
+  var others = @contenders()
+  own = others.find_where(other => other.task == job.task and other.number == job.number)
+  if own is some(at) { _ = others.swap_remove(at) }
   others.sort_by(other => keys.priority(other))
   others
+}
+
+// The jobs that wanted the processor in the tick before `now`, in no particular order.
+fn Scheduler.contenders(self) -> List<Job> {
+  claim every job in result {
+    job.task < @slots.size and @slots[job.task].contender(@now) == job
+  }
+
+  claim every slot in @slots {
+    if slot.contender(@now) is some(job) { result.has(job) }
+  }
+
+  claim result.all_distinct(job => job.task)
+
+  ids = @ranks.entrants_up_to(keys.departure(@now))
+  prove every id, slot in @slots { (slot.contender(@now) is not none) == ids.has(id) }
+  prove ids.all_distinct(id => id)
+  ids.map(id => @slots[id].contender(@now) else panic("only a contender ranks this early"))
 }
 
 // Returns the next event, or none once the clock has reached `until` and every outcome up to then
@@ -208,17 +225,17 @@ fn Scheduler.wait_for_work(edit self, until: Time) {
   claim if @next_to_settle() is not none or @now >= until {
     @slots == old @slots
   } else {
-    @next_due() > @now and @ready.lowest() != absent
+    @next_due() > @now and @has_competition()
   }
 
   while @now < until and @next_to_settle() is none {
     decreases (until - @now, count_waiting(@slots))
     invariant @slots == old @slots
-      or @now < until and @state().has_nothing_due(@now) and @ready.lowest() != absent
+      or @now < until and @state().has_nothing_due(@now) and @has_competition()
 
     if @next_due() == @now {
       @admit(keys.task_of(@timers.lowest()))
-    } else if @ready.lowest() == absent {
+    } else if not @has_competition() {
       @now = min(until, @next_due())
     } else {
       return
@@ -245,25 +262,28 @@ fn Scheduler.next_to_settle(self) -> Size? {
   if timer < keys.timer(@now, :admit, 0) { keys.task_of(timer) } else { none }
 }
 
+// Whether any job is competing for the processor.
+fn Scheduler.has_competition(self) -> Bool { @ranks.lowest() < keys.departure(max_time) }
+
 fn Scheduler.most_urgent(self) -> Size {
-  proved require @ready.lowest() != absent
+  proved require @has_competition()
   claim result < @slots.size and @slots[result].stage != :waiting
   claim every slot in @slots {
     slot.stage == :waiting or goes_first(@slots[result].job, slot.job)
   }
 
-  keys.task_of(@ready.lowest())
+  keys.task_of(@ranks.lowest())
 }
 
 fn Scheduler.admit(edit self, id: Size) {
   proved require id < @slots.size and @slots[id].stage == :waiting
   proved require @slots[id].job.release <= @now < @slots[id].job.hopeless_at()
   claim has_same_work(@slots, old @slots) and @now == old @now
-  claim count_waiting(@slots) == count_waiting(old @slots) - 1 and @ready.lowest() != absent
+  claim count_waiting(@slots) == count_waiting(old @slots) - 1 and @has_competition()
 
   edit slot = @slots[id]
   slot.stage = :ready
-  @ready.set(id, keys.priority(slot.job))
+  @ranks.set(id, slot.rank())
   @timers.set(id, slot.timer(@now))
 }
 
@@ -300,7 +320,7 @@ fn Scheduler.settle(edit self, id: Size) -> Outcome {
 
   outcome = @slots[id].settle(@now)
   if @running == id { @running = none }
-  @ready.set(id, absent)
+  @ranks.set(id, @slots[id].rank())
   @timers.set(id, @slots[id].timer(@now))
   outcome
 }

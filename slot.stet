@@ -2,6 +2,7 @@
 import ./history { History, has_too_few_hits }
 import ./jobs { Job, Outcome, Span, Tally, Task, Time, max_time }
 import ./keys
+import ./tournament { absent }
 
 // A job waits until it's released, and then competes for the processor until it's settled.
 pub type Stage = waiting | ready | running
@@ -45,6 +46,12 @@ pub fn Slot.timer(self, now: Time) -> i128 {
   time = @due_at(now)
   will_compete = @stage == :waiting and time < @job.hopeless_at()
   keys.timer(time, if will_compete { :admit } else { :settle }, @job.task)
+}
+
+// A task with a contender ranks before every task without one, so a report needn't visit the rest.
+pub fn Slot.rank(self) -> i128 {
+  if @stage != :waiting { return keys.priority(@job) }
+  if @departed is some(departure) { keys.departure(departure.time) } else { absent }
 }
 
 // Records the outcome of a job that's finished or hopeless, and moves on to the next job.
