@@ -63,6 +63,13 @@ test "a preempted job is dropped as soon as it can't finish, and gets no more ti
   expect outcomes(tasks, 6) == "a-4 b+4"
 }
 
+test "a job says when it will be dropped, if it gets no more time" {
+  var plow = Scheduler.new([task(1, 1, 9, 9), task(1, 1, 9, 4)])
+  expect plow.next_violation(9) is some(violation)
+    and violation.outcome.time == 6
+    and violation.outcome.job.hopeless_at() == 6
+}
+
 test "a job that's too long for its deadline is dropped at its release" {
   tasks = [Task { ..task(1, 1, 5, 3), deadline: 2 }, task(1, 9, 5, 1)]
   expect timeline(tasks, 6) == "b....b"

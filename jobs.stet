@@ -32,7 +32,11 @@ pub data Job {
 }
 
 // The first time at which the job can no longer finish, if it gets no more time until then.
-pub fn Job.hopeless_at(self) -> Int { @deadline - @remaining + 1 }
+pub fn Job.hopeless_at(self) -> Int {
+  claim every start: Int { (start >= result) == (start + @remaining > @deadline) }
+
+  @deadline - @remaining + 1
+}
 
 // A job had the processor from `start` to `end`. It's shown as it was at `start`.
 pub data Run { job: Job, start: Time, end: Time }
