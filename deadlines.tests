@@ -1,3 +1,5 @@
+import random
+
 fn task(hits: Int, window: Int, period: Int, cost: Int) -> Task {
   Task.new(Promise { hits, window }, period, cost)
 }
@@ -184,4 +186,36 @@ test "between outcomes, a higher cost can drop an earlier task's next job" {
   var plow = stopped_between_outcomes()
   plow.set_cost(0, 3)
   expect broken_jobs(plow.run_until(2)) == "a1@2 c0@2 d0@2"
+}
+
+// The policy may skip a job here, but the jobs with no misses to spare run in order of deadline,
+// which always finds time for them.
+test "no promise is broken on a processor that isn't overloaded" (seed: u32) {
+  var rng = random.new(seed), tasks = List<Task>(), free = 120
+  for _ in 0..30 {
+    // Each job fits in `room` ticks. Those all divide 120, so the shares of the processor are
+    // exact.
+    room = rng.choice([2, 3, 4, 5, 6, 8, 10, 12]) else panic("the list isn't empty")
+    cost = 1 + rng.below(room)
+    if cost * 120 / room > free { continue }
+    free -= cost * 120 / room
+
+    window = 1 + rng.below(4)
+    tight = Task { ..task(1 + rng.below(window), window, room, cost), start: rng.below(12) }
+    tasks.push(match rng.below(4) {
+      0 => Task { ..tight, period: room + rng.below(12) }
+      1 => Task { ..tight, deadline: room + rng.below(12) }
+      else => tight
+    })
+  }
+
+  var plow = Scheduler.new(tasks)
+  expect plow.run_until(500).is_empty()
+}
+
+test "under overload, a promise may be broken that another schedule would keep" {
+  // Taking turns as "abac" would keep all three.
+  tasks = [task(1, 2, 1, 1), task(1, 4, 1, 1), task(1, 4, 1, 1)]
+  expect timeline(tasks, 4) == "aaab"
+  expect reports(tasks, 4) == ["c3 at 4: ---- against [b3 a3]"]
 }
