@@ -219,3 +219,29 @@ test "under overload, a promise may be broken that another schedule would keep" 
   expect timeline(tasks, 4) == "aaab"
   expect reports(tasks, 4) == ["c3 at 4: ---- against [b3 a3]"]
 }
+
+test "a queued job is dropped at its turn, even if it was hopeless long before" {
+  // The second job can't finish from time 3 on.
+  tasks = [Task { ..task(1, 1, 2, 10), deadline: 10 }]
+  expect reports(tasks, 9).is_empty()
+  expect reports(tasks, 10).first() == "a1 at 10: - against [a0]"
+}
+
+test "a queued job that's hopeless doesn't yet cost its task a miss to spare" {
+  // At time 5, a1 is already lost, and a0 needs one more tick. b0 could have waited.
+  tasks = [Task { ..task(1, 2, 4, 6), deadline: 6 }, Task { ..task(1, 1, 50, 1), start: 5 }]
+  expect timeline(tasks, 6) == "aaaaab"
+  expect reports(tasks, 6) == ["a1 at 6: -- against [b0 a0]"]
+}
+
+test "a new cost reaches a job that was released earlier, and is still queued" {
+  var plow = Scheduler.new([Task { ..task(1, 1, 2, 4), deadline: 8 }])
+  expect plow.run_until(3).is_empty()
+  plow.set_cost(0, 7)
+  expect broken_jobs(plow.run_until(4)) == "a1@4"
+}
+
+test "a job that's dropped at its release is reported with the jobs of the tick before" {
+  tasks = [task(1, 1, 9, 2), Task { ..task(1, 1, 9, 3), deadline: 2, start: 2 }]
+  expect reports(tasks, 2) == ["b0 at 2: - against [a0]"]
+}
