@@ -97,6 +97,11 @@ test "the clock moves with no tasks, and never goes back" {
 expect max_time == 1 << 60
 expect Task { promise: Promise { hits: 1, window: 1 }, period: 2, cost: 1, deadline: 2 }.start == 0
 
+test "idle time is skipped, however long it is" {
+  tasks = [Task { ..task(1, 1, max_time / 2, 1), start: max_time / 2 - 1 }]
+  expect outcomes(tasks, max_time) == "a+{max_time / 2} a+{max_time}"
+}
+
 test "the largest times don't overflow" {
   longest = task(1, 64, max_time, max_time)
   tasks = [longest, longest, Task { ..task(1, 1, max_time, 1), start: max_time }]
