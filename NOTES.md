@@ -1,19 +1,22 @@
 # Notes
 
 ## Open questions about the spec
-- **What came before a task's first job?** Taken to be hits. So "3 of any 5" is reported broken at the third miss, even if the task hasn't had five jobs yet.
+- **What came before a task's first job?** Taken to be hits. So "3 of any 5" is reported broken at the third miss, even if the task hasn't had five jobs yet. Runs that begin before the first job count too, so a "3 of 3" task that misses only its first job gets three reports. Counting only whole runs would give one, at its third job.
 - **How many misses can a task spare once its promise is broken?** None, the same as a task that's one miss from breaking it, so the earlier deadline decides between them. The textbook policy puts the broken task first, which would let it break the other's promise too.
 - **Is a long bad stretch one violation or many?** One for each run of consecutive jobs that has too few hits, reported at the run's last job. That job may itself be a hit.
+- **Should a job count while it's queued behind its task's earlier job?** It doesn't, which matters only if a deadline is longer than its period. Until its turn, it isn't listed as competing, isn't dropped, and takes any new cost. So its task can seem to have a miss to spare that's already lost, be preempted, and break a promise that it could have kept. The alternatives are to count hopeless queued jobs as misses at once, or to refuse such deadlines.
+- **Which moment's work is "competing"?** That of the tick before the report. For a run that ends with a hit, or a job that's dropped at its release or after being queued, those jobs may have had no part in the miss. The alternative is to list the jobs that were competing when each miss became certain.
 
 ## Rules that must always hold
 1. The task with the fewest misses to spare runs first, and a tie goes to the earlier deadline.
 2. A job that can no longer finish gets no more time, and a job that still can is never dropped.
 3. The reported violations match the recorded hits and misses exactly.
-4. A task that's said to have n misses to spare can miss its next n jobs and keep its promise, and can't miss n + 1.
+4. A task that's said to have n misses to spare can miss its next n jobs and keep its promise, and can't miss n + 1. One whose promise is broken has none.
 5. Each job is recorded once, in order, and is a hit only if it got all of its time by its deadline.
 6. The processor is never idle while a job that can finish is waiting.
 7. A report lists all of the competing jobs, however many there are.
 8. These rules hold whichever calls move the clock, and each of those calls returns.
+9. A call's work depends on the jobs that it handles and lists. It never visits every task to make a report, or every tick to pass time.
 
 ## Other rules that a user would notice
 - A promise needs at least one hit, and its window is at most 64 jobs, since the history is one word.
