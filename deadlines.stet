@@ -23,6 +23,10 @@ pub type Outcome = jobs.Outcome
 pub type Job = jobs.Job
 pub type History = history.History
 
+// What it says about the future.
+pub type Forecast = scheduler.Forecast
+pub type Verdict = scheduler.Verdict
+
 // The ranges of their numbers.
 pub const max_time = jobs.max_time
 

@@ -1,5 +1,7 @@
 // Simulates one processor that any job can be preempted from. Time jumps from each event to the
 // next, so the work depends on the number of jobs and not on the number of ticks.
+part forecast
+
 import ./history { History, has_too_few_hits }
 import ./jobs { Event, Job, Outcome, Run, Span, Tally, Task, Time, Violation, max_time }
 import ./keys
