@@ -26,6 +26,7 @@ pub type History = history.History
 // What it says about the future.
 pub type Forecast = scheduler.Forecast
 pub type Verdict = scheduler.Verdict
+pub type Cycle = scheduler.Cycle
 
 // The ranges of their numbers.
 pub const max_time = jobs.max_time

@@ -1,31 +1,93 @@
-// Says what will happen if no cost changes again, by running a copy of the scheduler.
+// Says what will happen if no cost changes again, by running a copy of the scheduler until its
+// schedule repeats.
 part of scheduler
 
 // A broken verdict has the earliest violation. A safe one says that there will never be any.
 pub type Verdict = broken(Violation) | safe | unknown
 
+// If there's a cycle, a task with no first violation never breaks its promise.
 pub data Forecast {
   verdict: Verdict,
   first_violations: List<Outcome?>,  // For each task, the first that was found.
+  cycle: Cycle?,
+}
+
+pub data Cycle {
+  ticks: Span,                // The shortest whole number of rounds in which the schedule repeats.
+  tallies: List<Tally>,       // Each task's outcomes in one cycle.
+  fewest_spare: List<Spare>,  // The fewest misses that each task has to spare, now or ever again.
 }
 
 // Looks ahead from just where the scheduler stands, no further than `run_until(limit)` would go.
 pub fn Scheduler.forecast(self, limit: Time) -> Forecast {
   var trial = Trial.new(self)
-  trial.run_until(limit)
-  Forecast { verdict: trial.verdict(), first_violations: trial.first_violations }
+  cycle = trial.find_cycle(limit)
+  if cycle is none { trial.run_until(limit) }
+
+  verdict: Verdict = match trial.earliest {
+    some(violation) => :broken(violation)
+    none => if cycle is none { :unknown } else { :safe }
+  }
+
+  Forecast { verdict, first_violations: trial.first_violations, cycle }
+}
+
+// The least common multiple of the periods, or none if that's too long for the clock.
+fn Scheduler.round(self) -> Span? {
+  var round: Span = 1
+  for slot in @slots {
+    period = slot.task.period
+    round = try Span.of(try (round / round.gcd(period)).checked_mul(period))
+  }
+
+  round
+}
+
+// The time that rounds are counted from.
+fn Scheduler.base(self) -> Time {
+  var base = @now
+  for slot in @slots { base = max(base, slot.task.start) }
+  base
 }
 
 // A copy of a scheduler, and what has been seen since it was made.
-type Trial { scheduler: Scheduler, earliest: Violation? = none, first_violations: List<Outcome?> }
+type Trial {
+  scheduler: Scheduler,
+  earliest: Violation? = none,
+  first_violations: List<Outcome?>,
+  fewest_spare: List<Spare>,
+}
 
 fn Trial.new(take scheduler: Scheduler) -> Trial {
   first_violations = List<Outcome?>.filled(scheduler.task_count(), none)
-  Trial { scheduler, first_violations }
+  fewest_spare: List<Spare> = scheduler.slots.map(slot => slot.history.spare())
+  Trial { scheduler, first_violations, fewest_spare }
 }
 
-fn Trial.verdict(self) -> Verdict {
-  if @earliest is some(violation) { :broken(violation) } else { :unknown }
+// Runs until the schedule has repeated, or the next round would end after the limit.
+//
+// This is Brent's method. Each round's end is compared with just one mark, which moves on whenever
+// the time since the base has doubled. So the mark is soon inside the cycle, and stays for all of
+// it.
+fn Trial.find_cycle(edit self, limit: Time) -> Cycle? {
+  round = try @scheduler.round()
+  base = @scheduler.base()
+  if base > limit { return none }
+
+  @run_until(base)
+  var mark = Mark.new(@scheduler)
+  loop {
+    end = @scheduler.now + round
+    if end > limit { return none }
+
+    @run_until(end)
+    if mark.is_repeated_by(@scheduler) {
+      tallies = mark.tallies_until(@scheduler)
+      return Cycle { ticks: end - mark.time, tallies, fewest_spare: @fewest_spare }
+    }
+
+    if end - base >= 2 * (mark.time - base) { mark = Mark.new(@scheduler) }
+  }
 }
 
 fn Trial.run_until(edit self, until: Time) {
@@ -37,6 +99,7 @@ fn Trial.step(edit self, until: Time) -> Event? {
   some(:settled(outcome)) = event else return event
 
   id = outcome.job.task
+  @fewest_spare[id] = min(@fewest_spare[id], outcome.history.spare())
   if outcome.is_violation() and @first_violations[id] is none {
     @first_violations[id] = outcome
     if @earliest is none {
@@ -45,4 +108,34 @@ fn Trial.step(edit self, until: Time) -> Event? {
   }
 
   event
+}
+
+// How the tasks stood at the base or at a round's end.
+type Mark { time: Time, standings: List<Standing>, tallies: List<Tally> }
+
+fn Mark.new(scheduler: Scheduler) -> Mark {
+  Mark {
+    time: scheduler.now,
+    standings: scheduler.slots.map(slot => slot.standing(scheduler.now)),
+    tallies: scheduler.slots.map(slot => slot.tally),
+  }
+}
+
+fn Mark.is_repeated_by(self, later: Scheduler) -> Bool {
+  for id, slot in later.slots {
+    if slot.standing(later.now) != @standings[id] { return false }
+  }
+
+  true
+}
+
+fn Mark.tallies_until(self, later: Scheduler) -> List<Tally> {
+  List.filled_by(@tallies.size, id => {
+    (before, after) = (@tallies[id], later.tally(id))
+    Tally {
+      hits: after.hits - before.hits,
+      misses: after.misses - before.misses,
+      violations: after.violations - before.violations,
+    }
+  })
 }

@@ -80,6 +80,11 @@ pub fn History.spare(self) -> Spare {
   @promise.window - 1 - nth_hit(@bits, @promise.hits)
 }
 
+// The same window, with every older outcome cleared. Those have no effect on the schedule.
+internal fn History.trimmed(self) -> History {
+  History { ..self, bits: @bits & (u64.max_value() >> (64 - @promise.window)) }
+}
+
 // The age of the nth newest hit, counting n from 1. It's a binary search with no branches.
 fn nth_hit(bits: u64, n: JobCount) -> Int {
   claim 0 <= result < 64 and hits_among(bits, result) < n

@@ -2,13 +2,13 @@
 // next, so the work depends on the number of jobs and not on the number of ticks.
 part forecast
 
-import ./history { History, has_too_few_hits }
+import ./history { History, Spare, has_too_few_hits }
 import ./jobs { Event, Job, Outcome, Run, Span, Tally, Task, Time, Violation, max_time }
 import ./keys
 import ./rules {
   State, all_have_competed, goes_first, has_same_work, is_open, is_right_step, none_has_competed,
 }
-import ./slot { Slot }
+import ./slot { Slot, Standing }
 import ./tournament { Tournament }
 import ./traces { Cause, Change, are_reports_of, leads_to, traces_join }
 

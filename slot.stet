@@ -79,6 +79,17 @@ pub fn Slot.contender(self, now: Time) -> Job? {
   if @departed is some(departure) and departure.time == now { departure.job } else { none }
 }
 
+// All that a task's future depends on, apart from its own settings and the other tasks.
+pub data Standing {
+  window: History,
+  age: Int,  // The ticks since its oldest open job's release, which is negative before then.
+  remaining: Time,
+}
+
+pub fn Slot.standing(self, now: Time) -> Standing {
+  Standing { window: @history.trimmed(), age: now - @job.release, remaining: @job.remaining }
+}
+
 // Whether the job has wanted any tick so far. The rules of a step say just when this changes.
 pub spec fn Slot.has_competed(self) -> Bool { @stage != :waiting }
 

@@ -1,5 +1,5 @@
 // Worked examples of forecasts. The tasks are a, b, c and d, and b1 is b's job number 1.
-import deadlines { Forecast, Job, Outcome, Promise, Scheduler, Task, Violation }
+import deadlines { Forecast, Job, Outcome, Promise, Scheduler, Tally, Task, Violation, max_time }
 
 fn task(hits: Int, window: Int, period: Int, cost: Int) -> Task {
   Task.new(Promise { hits, window }, period, cost)
@@ -27,6 +27,67 @@ fn first_violations(forecast: Forecast) -> List<Text> {
   forecast.first_violations.map(first => first.map(describe) else "none")
 }
 
+// The cycle's length, each task's hits/misses/violations in it, and its fewest misses to spare.
+fn cycle(forecast: Forecast) -> Text {
+  found = forecast.cycle else return "none"
+  counts = found.tallies.map(tally => "{tally.hits}/{tally.misses}/{tally.violations}")
+  "{found.ticks}: [{counts.join(" ")}] sparing {found.fewest_spare}"
+}
+
+fn for_ever(tasks: [Task]) -> Forecast { Scheduler.new(tasks).forecast(max_time) }
+
+test "two tasks that take turns are safe, with a cycle of two rounds" {
+  forecast = for_ever([task(1, 2, 2, 2), task(1, 2, 2, 2)])
+  expect verdict(forecast) == "safe" and first_violations(forecast) == ["none", "none"]
+  expect cycle(forecast) == "4: [1/1/0 1/1/0] sparing [0, 0]"
+}
+
+test "no tasks are safe, with a cycle of one tick" {
+  expect verdict(for_ever([])) == "safe"
+  expect cycle(for_ever([])) == "1: [] sparing []"
+}
+
+fn snowplow() -> Scheduler {
+  Scheduler.new([task(4, 5, 20, 6), task(2, 3, 25, 4), task(3, 5, 40, 8), task(1, 4, 50, 8)])
+}
+
+test "the snowplow is safe" {
+  forecast = snowplow().forecast(max_time)
+  expect verdict(forecast) == "safe"
+  expect cycle(forecast) == "200: [10/0/0 8/0/0 5/0/0 4/0/0] sparing [1, 1, 2, 3]"
+}
+
+test "a task can break its promise and then recover, and asking changes nothing" {
+  var plow = Scheduler.new([task(3, 3, 4, 5)])
+  _ = plow.run_until(1)
+  plow.set_cost(0, 2)
+  forecast = plow.forecast(max_time)
+  expect verdict(forecast) == "a1 at 6: +-+ against []"
+  expect cycle(forecast) == "4: [1/0/0] sparing [0]"
+  expect plow.now == 1 and plow.tally(0) == Tally { hits: 0, misses: 1, violations: 1 }
+}
+
+test "the fewest misses to spare counts the present moment, even if a hit is already due" {
+  var plow = Scheduler.new([task(1, 3, 4, 5)])
+  _ = plow.run_until(1)
+  plow.set_cost(0, 2)
+  expect plow.step(9) is some(:ran(run)) and run.end == 6
+  expect cycle(plow.forecast(max_time)) == "4: [1/0/0] sparing [1]"
+}
+
+test "a forecast is safe if the only violation has been recorded" {
+  var plow = Scheduler.new([task(1, 1, 4, 5)])
+  expect plow.run_until(1).size == 1 and plow.history(0).is_broken()
+  plow.set_cost(0, 2)
+  expect verdict(plow.forecast(max_time)) == "safe"
+}
+
+test "the widest window hasn't repeated until its oldest outcome has" {
+  forecast = for_ever([task(1, 64, 1, 2)])
+  expect verdict(forecast) == "a63 at 63: {"-".repeat(64)} against []"
+  expect cycle(forecast) == "1: [0/1/1] sparing [0]"
+}
+
 // b0 and c0 are both due to be dropped at time 2. This has stopped after the first of them.
 fn stopped_between_outcomes() -> Scheduler {
   var plow = Scheduler.new([task(1, 1, 2, 2), task(1, 1, 2, 1), task(1, 1, 2, 1)])
@@ -39,13 +100,15 @@ test "a limit in the past covers the outcomes that are due, and leaves them to b
   forecast = plow.forecast(0)
   expect verdict(forecast) == "c0 at 2: - against [a0 b0]"
   expect first_violations(forecast) == ["none", "none", "c0 at 2: -"]
+  expect cycle(forecast) == "none"
   expect plow.next_violation(9).map(report) == "c0 at 2: - against [a0 b0]"
 }
 
 test "a forecast goes on past a violation, and doesn't repeat one that's recorded" {
-  forecast = stopped_between_outcomes().forecast(100)
+  forecast = stopped_between_outcomes().forecast(max_time)
   expect verdict(forecast) == "c0 at 2: - against [a0 b0]"
   expect first_violations(forecast) == ["none", "b1 at 4: -", "c0 at 2: -"]
+  expect cycle(forecast) == "2: [1/0/0 0/1/1 0/1/1] sparing [0, 0, 0]"
 }
 
 fn late_starter() -> Scheduler {
@@ -55,4 +118,26 @@ fn late_starter() -> Scheduler {
 test "a violation is found at the limit, and not past it" {
   expect verdict(late_starter().forecast(1001)) == "unknown"
   expect verdict(late_starter().forecast(1002)) == "b0 at 1002: - against [a500]"
+}
+
+test "a task that keeps hitting while it falls behind isn't safe" {
+  forecast = for_ever([Task { ..task(1, 1, 2, 3), deadline: 50 }])
+  expect verdict(forecast) == "a48 at 144: - against [a47]"
+  expect cycle(forecast) == "6: [2/1/1] sparing [0]"
+}
+
+test "a round that's too long for the clock gives no cycle" {
+  forecast = for_ever([task(1, 1, 1 << 59, 1), task(1, 1, (1 << 59) - 1, 1)])
+  expect verdict(forecast) == "unknown" and cycle(forecast) == "none"
+}
+
+test "a violation is still found when the round is too long" {
+  forecast = for_ever([task(1, 2, 1 << 59, max_time), task(1, 1, (1 << 59) - 1, 1)])
+  expect verdict(forecast) == "a1 at {1 << 59}: -- against [b1]" and cycle(forecast) == "none"
+}
+
+test "a round may end at the clock's last tick, and no later" {
+  longest = task(1, 1, max_time, max_time)
+  expect cycle(for_ever([longest])) == "{max_time}: [1/0/0] sparing [0]"
+  expect verdict(for_ever([Task { ..longest, start: each(1, max_time) }])) == "unknown"
 }
