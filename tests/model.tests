@@ -16,6 +16,8 @@ pub type Model {
 
 pub fn Model.new(tasks: [Task]) -> Model { Model { workers: tasks.map(task => Worker { task }) } }
 
+pub fn Model.task_count(self) -> Size { @workers.size }
+
 pub fn Model.set_cost(edit self, id: Size, cost: Int) { @workers[id].task.cost = cost }
 
 pub fn Model.run_until(edit self, until: Int) -> List<Violation> {
@@ -31,6 +33,15 @@ pub fn Model.next_violation(edit self, until: Int) -> Violation? {
     }
 
     if @now >= until { return none }
+    _ = @tick()
+  }
+}
+
+pub fn Model.outcomes_until(edit self, until: Int) -> List<Settled> {
+  var outcomes = List<Settled>()
+  loop {
+    while @settle_job() is some(settled) { outcomes.push(settled) }
+    if @now >= until { return outcomes }
     _ = @tick()
   }
 }
@@ -83,6 +94,32 @@ pub fn Model.tally(self, id: Size) -> Tally {
   hits = outcomes.count(is_hit => is_hit)
   Tally { hits, misses: outcomes.size - hits, violations }
 }
+
+// The first time after 0 that's a multiple of every period.
+pub fn Model.round(self) -> Int {
+  var ticks = 1
+  while @workers.any(worker => ticks % worker.task.period != 0) { ticks += 1 }
+  ticks
+}
+
+pub fn Model.base(self) -> Int {
+  max(@now, @workers.map(worker => worker.task.start).max() else 0)
+}
+
+// A task's window of outcomes, and its oldest open job's time since release and work left.
+pub data Position { window: List<Bool>, since_release: Int, remaining: Int }
+
+pub fn Model.positions(self) -> List<Position> {
+  List.filled_by(@workers.size, id => {
+    Worker { task, outcomes, .. } = @workers[id]
+    recent = outcomes.last_items(task.promise.window)
+    window = List.filled(task.promise.window - recent.size, true) + recent
+    job = @oldest_job(id)
+    Position { window, since_release: @now - job.release, remaining: job.remaining }
+  })
+}
+
+pub fn Model.spare(self, id: Size) -> Int { @oldest_job(id).spare }
 
 fn Model.released_jobs(self) -> List<Job> {
   List.filled_by(@workers.size, id => @oldest_job(id)).filter(job => job.release <= @now)

@@ -1,0 +1,134 @@
+// Compares forecasts with what the tick-by-tick model shows when it really runs on.
+import deadlines {
+  Cycle, Forecast, Outcome, Promise, Scheduler, Spare, Tally, Task, Verdict, max_time,
+}
+import random
+import ./model { Model, Position }
+
+// The schedule first repeats at the end of round `last`, when it stands as it did after `first`.
+data Repeat { first: Int, last: Int }
+
+fn first_repeat(take model: Model) -> Repeat {
+  round = model.round()
+  _ = model.run_until(model.base())
+  var seen: List<List<Position>> = [model.positions()]
+  loop {
+    _ = model.run_until(model.now + round)
+    if seen.find(model.positions()) is some(first) { return Repeat { first, last: seen.size } }
+    seen.push(model.positions())
+  }
+}
+
+fn tallies_between(take model: Model, start: Int, end: Int) -> List<Tally> {
+  _ = model.run_until(start)
+  outcomes = model.outcomes_until(end)
+  List.filled_by(model.task_count(), id => {
+    own = outcomes.filter(settled => settled.outcome.job.task == id)
+    Tally {
+      hits: own.count(settled => settled.is_hit),
+      misses: own.count(settled => not settled.is_hit),
+      violations: own.count(settled => settled.is_violation),
+    }
+  })
+}
+
+fn fewest_spare(take model: Model, until: Int) -> List<Spare> {
+  jobs = model.outcomes_until(until).map(settled => settled.outcome.job)
+  var fewest = List<Spare>.filled_by(model.task_count(), id => model.spare(id))
+  for job in jobs { fewest[job.task] = min(fewest[job.task], job.spare) }
+  fewest
+}
+
+fn forecast_by_running(take model: Model, until: Int, cycle: Cycle?) -> Forecast {
+  violations = model.run_until(until)
+  first_violations = List<Outcome?>.filled_by(model.task_count(), id => {
+    violations.first_where(violation => violation.outcome.job.task == id)?.outcome
+  })
+
+  var verdict = Verdict.unknown
+  if cycle is not none { verdict = :safe }
+  if violations.first() is some(earliest) { verdict = :broken(earliest) }
+  Forecast { verdict, first_violations, cycle }
+}
+
+fn expect_true_forecasts(plow: Scheduler, model: Model, edit rng: random.Rng) {
+  (base, round) = (model.base(), model.round())
+  Repeat { first, last } = first_repeat(model)
+  enough = base + 4 * last * round
+
+  // The model goes on past any time that the forecast needs, and counts a cycle there.
+  ticks = (last - first) * round
+  horizon = enough + ticks
+  tallies = tallies_between(model, enough, horizon)
+  cycle = Cycle { ticks, tallies, fewest_spare: fewest_spare(model, horizon) }
+  complete = forecast_by_running(model, horizon, cycle)
+  for limit in [enough, max_time] { expect plow.forecast(limit) == complete }
+
+  for limit in [0, rng.below(base + round), rng.below(enough), base + last * round - 1] {
+    forecast = plow.forecast(limit)
+    if forecast.cycle is none {
+      expect forecast == forecast_by_running(model, limit, none)
+    } else {
+      expect forecast == complete and limit >= base + last * round
+    }
+  }
+}
+
+// A round is at most 12 ticks. Some jobs last for several rounds, and some queue up.
+fn random_task(edit rng: random.Rng, longest_window: Int) -> Task {
+  window = 1 + rng.below(longest_window)
+  period = rng.choice([1, 2, 3, 4, 6, 12]) else panic("the list isn't empty")
+
+  Task {
+    promise: Promise { hits: 1 + rng.below(1 + rng.below(window)), window },
+    period,
+    cost: 1 + rng.below(if rng.below(4) == 0 { 8 } else { period / 2 + 1 }),
+    deadline: if rng.below(2) == 0 { period } else { 1 + rng.below(16) },
+    start: rng.below(2) * rng.below(30),
+  }
+}
+
+// Leaves both new, partway through a job, just after a change of cost or between two outcomes.
+fn random_start(tasks: [Task], edit rng: random.Rng) -> (Scheduler, Model) {
+  var plow = Scheduler.new(tasks), model = Model.new(tasks)
+  for _ in 0..rng.below(3) * rng.below(12) {
+    if rng.below(5) == 0 {
+      (id, cost) = (rng.below(tasks.size), 1 + rng.below(4))
+      plow.set_cost(id, cost)
+      model.set_cost(id, cost)
+    } else {
+      event = plow.step(plow.now + rng.below(4))
+      while model.now < plow.now { _ = model.tick() }
+      if event is some(:settled(outcome)) { expect model.settle_job()?.outcome == outcome }
+    }
+  }
+
+  (plow, model)
+}
+
+test "a forecast from anywhere is what running on shows" (seed: u32) {
+  var rng = random.new(seed)
+  tasks = List.filled_by(1 + rng.below(4), _ => random_task(edit rng, 5))
+  (plow, model) = random_start(tasks, edit rng)
+  expect_true_forecasts(plow, model, edit rng)
+}
+
+test "a forecast with long windows is what running on shows" (seed: u32) {
+  var rng = random.new(seed)
+  (plow, model) = random_start([random_task(edit rng, 64), random_task(edit rng, 3)], edit rng)
+  expect_true_forecasts(plow, model, edit rng)
+}
+
+test "a forecast of jobs that last for many rounds is what running on shows" {
+  var rng = random.new(1)
+  for cost in 1..=9 {
+    for deadline in 1..=20 {
+      tasks = [Task { promise: Promise { hits: 1, window: 3 }, period: 1, cost, deadline }]
+      var plow = Scheduler.new(tasks), model = Model.new(tasks)
+      for now in 0..=cost {
+        expect plow.run_until(now) == model.run_until(now)
+        expect_true_forecasts(plow, model, edit rng)
+      }
+    }
+  }
+}
