@@ -27,6 +27,8 @@ pub type History = history.History
 pub type Forecast = scheduler.Forecast
 pub type Verdict = scheduler.Verdict
 pub type Cycle = scheduler.Cycle
+pub type Headroom = scheduler.Headroom
+pub type Obstacle = scheduler.Obstacle
 
 // The ranges of their numbers.
 pub const max_time = jobs.max_time

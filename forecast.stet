@@ -20,7 +20,14 @@ pub data Cycle {
 
 // Looks ahead from just where the scheduler stands, no further than `run_until(limit)` would go.
 pub fn Scheduler.forecast(self, limit: Time) -> Forecast {
-  var trial = Trial.new(self)
+  look_ahead(self, limit, :whole_forecast)
+}
+
+// A verdict is known at the first violation, which may be long before the cycle or the limit.
+type Goal = whole_forecast | verdict_only
+
+fn look_ahead(take scheduler: Scheduler, limit: Time, goal: Goal) -> Forecast {
+  var trial = Trial.new(scheduler, goal)
   cycle = trial.find_cycle(limit)
   if cycle is none { trial.run_until(limit) }
 
@@ -53,34 +60,45 @@ fn Scheduler.base(self) -> Time {
 // A copy of a scheduler, and what has been seen since it was made.
 type Trial {
   scheduler: Scheduler,
+  goal: Goal,
   earliest: Violation? = none,
   first_violations: List<Outcome?>,
   fewest_spare: List<Spare>,
 }
 
-fn Trial.new(take scheduler: Scheduler) -> Trial {
+fn Trial.new(take scheduler: Scheduler, goal: Goal) -> Trial {
   first_violations = List<Outcome?>.filled(scheduler.task_count(), none)
   fewest_spare: List<Spare> = scheduler.slots.map(slot => slot.history.spare())
-  Trial { scheduler, first_violations, fewest_spare }
+  Trial { scheduler, goal, first_violations, fewest_spare }
 }
 
-// Runs until the schedule has repeated, or the next round would end after the limit.
+// Runs until the schedule has repeated, the goal is met, or the next round would end after the
+// limit.
 //
-// This is Brent's method. Each round's end is compared with just one mark, which moves on whenever
-// the time since the base has doubled. So the mark is soon inside the cycle, and stays for all of
-// it.
+// This is Brent's method. A round's end is compared with just one mark, which moves on whenever the
+// time since the base has doubled. If the schedule has repeated by round j, then by round 3j
+// there's a mark that's inside the cycle and stays for all of it, so the cycle is found by round
+// 4j.
 fn Trial.find_cycle(edit self, limit: Time) -> Cycle? {
   round = try @scheduler.round()
   base = @scheduler.base()
   if base > limit { return none }
 
   @run_until(base)
+  if @has_met_goal() { return none }
+
   var mark = Mark.new(@scheduler)
   loop {
-    end = @scheduler.now + round
+    // A job can last for very many rounds, so those with no outcome are passed over. Every cycle
+    // has a round with an outcome, unless there are no tasks.
+    start = @scheduler.now
+    if @scheduler.task_count() > 0 { @run_to_outcome(limit) }
+    end = start + max(1, @scheduler.now - start).round_up(round)
     if end > limit { return none }
 
     @run_until(end)
+    if @has_met_goal() { return none }
+
     if mark.is_repeated_by(@scheduler) {
       tallies = mark.tallies_until(@scheduler)
       return Cycle { ticks: end - mark.time, tallies, fewest_spare: @fewest_spare }
@@ -90,8 +108,14 @@ fn Trial.find_cycle(edit self, limit: Time) -> Cycle? {
   }
 }
 
+fn Trial.has_met_goal(self) -> Bool { @goal == :verdict_only and @earliest is not none }
+
 fn Trial.run_until(edit self, until: Time) {
-  while @step(until) is not none {}
+  while not @has_met_goal() and @step(until) is not none {}
+}
+
+fn Trial.run_to_outcome(edit self, until: Time) {
+  while @step(until) is some(:ran(_)) {}
 }
 
 fn Trial.step(edit self, until: Time) -> Event? {

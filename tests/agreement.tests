@@ -209,6 +209,17 @@ test "a caller may stop after any call, and go on by any other" (seed: u32) {
   }
 }
 
+test "asking for a forecast or a headroom changes no later answer" (seed: u32) {
+  var rng = random.new(seed)
+  tasks = List.filled_by(1 + rng.below(4), _ => random_task(edit rng, 3, 5))
+  var pair = Pair.new(tasks)
+  while pair.step(20) {
+    _ = pair.plow.forecast(rng.below(60))
+    _ = pair.plow.headroom(rng.below(tasks.size), 8, rng.below(60))
+    pair.expect_same_state()
+  }
+}
+
 fn try_every_sequence(pair: Pair, calls: [Call], length: Int) {
   if length == 0 {
     var rest = copy pair

@@ -1,5 +1,10 @@
-// Worked examples of forecasts. The tasks are a, b, c and d, and b1 is b's job number 1.
-import deadlines { Forecast, Job, Outcome, Promise, Scheduler, Tally, Task, Violation, max_time }
+// Worked examples of forecasts and headroom. The tasks are a, b, c and d, and b1 is b's job
+// number 1.
+import deadlines {
+  Forecast, Headroom, Job, Outcome, Promise, Scheduler, Tally, Task, Violation, max_time,
+}
+import sim
+import tasks
 
 fn task(hits: Int, window: Int, period: Int, cost: Int) -> Task {
   Task.new(Promise { hits, window }, period, cost)
@@ -34,7 +39,7 @@ fn cycle(forecast: Forecast) -> Text {
   "{found.ticks}: [{counts.join(" ")}] sparing {found.fewest_spare}"
 }
 
-fn for_ever(tasks: [Task]) -> Forecast { Scheduler.new(tasks).forecast(max_time) }
+fn for_ever(declared: [Task]) -> Forecast { Scheduler.new(declared).forecast(max_time) }
 
 test "two tasks that take turns are safe, with a cycle of two rounds" {
   forecast = for_ever([task(1, 2, 2, 2), task(1, 2, 2, 2)])
@@ -140,4 +145,78 @@ test "a round may end at the clock's last tick, and no later" {
   longest = task(1, 1, max_time, max_time)
   expect cycle(for_ever([longest])) == "{max_time}: [1/0/0] sparing [0]"
   expect verdict(for_ever([Task { ..longest, start: each(1, max_time) }])) == "unknown"
+}
+
+test "rounds with no outcome are passed over, however many there are" {
+  // A round is one tick, and only 1,023 jobs are settled before the clock's last.
+  var plow = Scheduler.new([Task { ..task(1, 1, 1, 1 << 50), deadline: max_time }])
+  expect verdict(plow.forecast(max_time - 1)) == "unknown"
+  expect plow.next_violation(max_time).map(report) == "a1024 at {max_time}: - against [a1023]"
+}
+
+fn room(headroom: Headroom) -> Text {
+  cost = headroom.cost.map(greatest => "{greatest}") else "none"
+  match headroom.stopped_by {
+    :ceiling => "{cost}, by the ceiling"
+    :broken(next, violation) => "{cost}, as {next} breaks {report(violation)}"
+    :unknown(next) => "{cost}, as {next} is unknown"
+  }
+}
+
+fn radar_room(ceiling: Int) -> Text { room(snowplow().headroom(1, ceiling, max_time)) }
+
+test radar_room {
+  max_time => "16, as 17 breaks d3 at 197: ---- against [b7]"
+  25       => "16, as 17 breaks d3 at 197: ---- against [b7]"
+  16       => "16, by the ceiling"
+  10       => "10, by the ceiling"
+  4        => "4, by the ceiling"
+  3        => "none, by the ceiling"
+}
+
+test "a safe cost above a broken one isn't headroom" {
+  var plow = Scheduler.new([task(1, 4, 8, 1), task(1, 1, 2, 1), task(2, 4, 4, 2)])
+  expect room(plow.headroom(0, 4, max_time)) == "2, as 3 breaks b15 at 32: - against [a3]"
+
+  plow.set_cost(0, 4)
+  forecast = plow.forecast(max_time)
+  expect verdict(forecast) == "safe"
+  expect cycle(forecast) == "24: [1/2/0 12/0/0 4/2/0] sparing [1, 0, 0]"
+}
+
+test "there's no headroom if the present cost isn't safe" {
+  plow = late_starter()
+  expect room(plow.headroom(0, 5, 1001)) == "none, as 2 is unknown"
+  expect room(plow.headroom(0, 5, 1002)) == "none, as 2 breaks b0 at 1002: - against [a500]"
+}
+
+// The first task has 2^59 jobs before the base, so a whole forecast would take centuries.
+fn endless(cost: Int) -> Scheduler {
+  Scheduler.new([task(1, 1, 2, cost), Task { ..task(1, 1, 2, 1), start: max_time }])
+}
+
+test "a ceiling below the present cost needs no forecast" {
+  expect room(endless(2).headroom(0, 1, max_time)) == "none, by the ceiling"
+}
+
+test "headroom looks no further than a cost's first violation" {
+  expect room(endless(3).headroom(0, 3, max_time)) == "none, as 3 breaks a0 at 0: - against []"
+}
+
+test "headroom can reach the greatest cost" {
+  plow = Scheduler.new([task(1, 1, max_time, max_time - 2)])
+  expect room(plow.headroom(0, max_time, max_time)) == "{max_time}, by the ceiling"
+}
+
+test "an argument that's out of range panics" {
+  sim.allow_panics(8)
+  plow = snowplow()
+  for limit in [-1, max_time + 1] {
+    expect tasks.isolated(() => plow.forecast(limit)) fails tasks.StopReport { .. }
+    expect tasks.isolated(() => plow.headroom(0, 1, limit)) fails tasks.StopReport { .. }
+  }
+
+  for (id, ceiling) in [(0, 0), (0, max_time + 1), (-1, 1), (4, 1)] {
+    expect tasks.isolated(() => plow.headroom(id, ceiling, 0)) fails tasks.StopReport { .. }
+  }
 }

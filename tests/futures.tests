@@ -1,6 +1,6 @@
-// Compares forecasts with what the tick-by-tick model shows when it really runs on.
+// Compares forecasts and headroom with what the tick-by-tick model shows when it really runs on.
 import deadlines {
-  Cycle, Forecast, Outcome, Promise, Scheduler, Spare, Tally, Task, Verdict, max_time,
+  Cycle, Forecast, Headroom, Outcome, Promise, Scheduler, Spare, Tally, Task, Verdict, max_time,
 }
 import random
 import ./model { Model, Position }
@@ -130,5 +130,53 @@ test "a forecast of jobs that last for many rounds is what running on shows" {
         expect_true_forecasts(plow, model, edit rng)
       }
     }
+  }
+}
+
+fn headroom_by_running(model: Model, id: Size, ceiling: Int) -> Headroom {
+  var headroom = Headroom { cost: none, stopped_by: :ceiling }
+  for cost in model.cost(id)..=ceiling {
+    var changed = copy model
+    changed.set_cost(id, cost)
+    horizon = changed.base() + 2 * first_repeat(changed).last * changed.round()
+    if changed.next_violation(horizon) is some(violation) {
+      return Headroom { ..headroom, stopped_by: :broken(cost, violation) }
+    }
+
+    headroom.cost = cost
+  }
+
+  headroom
+}
+
+test "headroom from anywhere is what running on with each cost shows" (seed: u32) {
+  var rng = random.new(seed)
+  tasks = List.filled_by(1 + rng.below(3), _ => random_task(edit rng, 5))
+  (plow, model) = random_start(tasks, edit rng)
+  for id in 0..tasks.size {
+    ceiling = 1 + rng.below(12)
+    expect plow.headroom(id, ceiling, max_time) == headroom_by_running(model, id, ceiling)
+  }
+}
+
+test "with a short limit, headroom agrees with each cost's own forecast" (seed: u32) {
+  var rng = random.new(seed)
+  (plow, model) = random_start([random_task(edit rng, 5), random_task(edit rng, 5)], edit rng)
+  limit = model.base() + rng.below(5 * model.round())
+  verdicts = List.filled_by(20, extra => {
+    var changed = copy plow
+    changed.set_cost(0, model.cost(0) + extra)
+    changed.forecast(limit).verdict
+  })
+
+  safe = verdicts.find_where(verdict => verdict != :safe) else panic("no deadline is this long")
+  next = model.cost(0) + safe
+  expect plow.headroom(0, max_time, limit) == Headroom {
+    cost: if safe > 0 { next - 1 } else { none },
+    stopped_by: if verdicts[safe] is :broken(first) {
+      :broken(next, first)
+    } else {
+      :unknown(next)
+    },
   }
 }

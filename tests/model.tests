@@ -18,6 +18,8 @@ pub fn Model.new(tasks: [Task]) -> Model { Model { workers: tasks.map(task => Wo
 
 pub fn Model.task_count(self) -> Size { @workers.size }
 
+pub fn Model.cost(self, id: Size) -> Int { @workers[id].task.cost }
+
 pub fn Model.set_cost(edit self, id: Size, cost: Int) { @workers[id].task.cost = cost }
 
 pub fn Model.run_until(edit self, until: Int) -> List<Violation> {

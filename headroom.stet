@@ -1,0 +1,30 @@
+// Says how far one task's cost can grow.
+part of scheduler
+
+pub data Headroom {
+  cost: Span?,  // Every cost from the task's present one up to this one forecasts safe.
+  stopped_by: Obstacle,
+}
+
+// The ceiling, or the first cost that didn't forecast safe. A broken one has its earliest
+// violation.
+pub type Obstacle = ceiling | broken(Span, Violation) | unknown(Span)
+
+// Forecasts each cost from the task's present one up to the ceiling, as if it alone were set now.
+// None can be skipped, since a higher cost can be safe where a lower one isn't.
+pub fn Scheduler.headroom(self, task: Size, ceiling: Span, limit: Time) -> Headroom {
+  require task < @task_count()
+
+  var greatest: Span? = none
+  for cost in @slots[task].task.cost..=ceiling {
+    var changed = self
+    changed.set_cost(task, cost)
+    match look_ahead(changed, limit, :verdict_only).verdict {
+      :safe => greatest = cost
+      :broken(violation) => return Headroom { cost: greatest, stopped_by: :broken(cost, violation) }
+      :unknown => return Headroom { cost: greatest, stopped_by: :unknown(cost) }
+    }
+  }
+
+  Headroom { cost: greatest, stopped_by: :ceiling }
+}
