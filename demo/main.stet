@@ -1,5 +1,5 @@
 // A snowplow's computer, on a clear road and then in a storm. A tick is a millisecond.
-import deadlines { Job, Outcome, Promise, Scheduler, Tally, Task, Violation }
+import deadlines { Job, Outcome, Promise, Scheduler, Tally, Task, Violation, max_time }
 
 // Each duty must meet `hits` of any `window` deadlines.
 table Duty | hits: Int | window: Int | period: Int | cost: Int {
@@ -31,8 +31,38 @@ fn print_violation(violation: Violation) {
   }
 }
 
+fn print_verdict(take plow: Scheduler, weather: Weather) {
+  plow.set_cost(Int(Duty.radar), weather.radar_cost)
+  match plow.forecast(max_time).verdict {
+    :safe => Console.print("{weather.name} for ever: safe")
+    :unknown => Console.print("{weather.name} for ever: unknown")
+    :broken(violation) => {
+      Console.print("{weather.name} for ever: broken")
+      print_violation(violation)
+    }
+  }
+}
+
+// No job that's longer than its period can finish, so that's the ceiling.
+fn print_headroom(plow: Scheduler, duty: Duty) {
+  headroom = plow.headroom(Int(duty), duty.period, max_time)
+  room = headroom.cost.map(cost => "up to {cost} ms") else "none"
+  Console.print("{duty.name}'s headroom: {room}")
+  match headroom.stopped_by {
+    :ceiling => Console.print("  stopped by its period")
+    :unknown(cost) => Console.print("  stopped by {cost} ms, which is unknown")
+    :broken(cost, violation) => {
+      Console.print("  stopped by {cost} ms, which is broken")
+      print_violation(violation)
+    }
+  }
+}
+
 fn main() {
   var plow = Scheduler.new(Duty.all.map(duty => duty.task()))
+  for weather in Weather.all { print_verdict(plow, weather) }
+  print_headroom(plow, :radar)
+
   for weather in Weather.all {
     Console.print("{weather.name}, from {plow.now} ms")
     plow.set_cost(Int(Duty.radar), weather.radar_cost)
