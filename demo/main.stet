@@ -60,7 +60,7 @@ fn print_headroom(plow: Scheduler, duty: Duty) {
 
 fn main() {
   var plow = Scheduler.new(Duty.all.map(duty => duty.task()))
-  for weather in Weather.all { print_verdict(plow, weather) }
+  for weather in Weather.all { print_verdict(copy plow, weather) }
   print_headroom(plow, :radar)
 
   for weather in Weather.all {
