@@ -20,6 +20,8 @@ pub data Cycle {
 
 // Looks ahead from just where the scheduler stands, no further than `run_until(limit)` would go.
 pub fn Scheduler.forecast(self, limit: Time) -> Forecast {
+  claim terminates
+
   look_ahead(self, limit, :whole_forecast)
 }
 
@@ -65,6 +67,8 @@ type Trial {
   first_violations: List<Outcome?>,
   fewest_spare: List<Spare>,
 }
+  claim @first_violations.size == @scheduler.slots.size
+  claim @fewest_spare.size == @scheduler.slots.size
 
 fn Trial.new(take scheduler: Scheduler, goal: Goal) -> Trial {
   first_violations = List<Outcome?>.filled(scheduler.task_count(), none)
@@ -89,6 +93,9 @@ fn Trial.find_cycle(edit self, limit: Time) -> Cycle? {
 
   var mark = Mark.new(@scheduler)
   loop {
+    decreases max_time - @scheduler.now
+    invariant mark.time <= @scheduler.now and mark.tallies.size == @scheduler.slots.size
+
     // A job can last for very many rounds, so those with no outcome are passed over. Every cycle
     // has a round with an outcome, unless there are no tasks.
     start = @scheduler.now
@@ -111,11 +118,21 @@ fn Trial.find_cycle(edit self, limit: Time) -> Cycle? {
 fn Trial.has_met_goal(self) -> Bool { @goal == :verdict_only and @earliest is not none }
 
 fn Trial.run_until(edit self, until: Time) {
-  while not @has_met_goal() and @step(until) is not none {}
+  claim @scheduler.slots.size == old @scheduler.slots.size
+  claim @has_met_goal() or @scheduler.now == max(old @scheduler.now, until)
+
+  while not @has_met_goal() and @step(until) is not none {
+    decreases @scheduler.events_left()
+  }
 }
 
 fn Trial.run_to_outcome(edit self, until: Time) {
-  while @step(until) is some(:ran(_)) {}
+  claim @scheduler.slots.size == old @scheduler.slots.size
+  claim @scheduler.now >= old @scheduler.now
+
+  while @step(until) is some(:ran(_)) {
+    decreases @scheduler.events_left()
+  }
 }
 
 fn Trial.step(edit self, until: Time) -> Event? {
@@ -136,6 +153,10 @@ fn Trial.step(edit self, until: Time) -> Event? {
 
 // How the tasks stood at the base or at a round's end.
 type Mark { time: Time, standings: List<Standing>, tallies: List<Tally> }
+  claim @standings.size == @tallies.size
+  claim every tally in @tallies {
+    tally.hits >= 0 and tally.misses >= 0 and tally.violations >= 0
+  }
 
 fn Mark.new(scheduler: Scheduler) -> Mark {
   Mark {
@@ -146,6 +167,8 @@ fn Mark.new(scheduler: Scheduler) -> Mark {
 }
 
 fn Mark.is_repeated_by(self, later: Scheduler) -> Bool {
+  proved require later.slots.size == @standings.size
+
   for id, slot in later.slots {
     if slot.standing(later.now) != @standings[id] { return false }
   }
@@ -154,6 +177,8 @@ fn Mark.is_repeated_by(self, later: Scheduler) -> Bool {
 }
 
 fn Mark.tallies_until(self, later: Scheduler) -> List<Tally> {
+  proved require later.slots.size == @tallies.size
+
   List.filled_by(@tallies.size, id => {
     (before, after) = (@tallies[id], later.tally(id))
     Tally {

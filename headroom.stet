@@ -14,6 +14,7 @@ pub type Obstacle = ceiling | broken(Span, Violation) | unknown(Span)
 // None can be skipped, since a higher cost can be safe where a lower one isn't.
 pub fn Scheduler.headroom(self, task: Size, ceiling: Span, limit: Time) -> Headroom {
   require task < @task_count()
+  claim terminates
 
   var greatest: Span? = none
   for cost in @slots[task].task.cost..=ceiling {

@@ -44,6 +44,7 @@ pub fn accepts_any_call(edit plow: Scheduler, task: Size, cost: Int, until: Int,
   claim never panics
 
   _ = (plow.history(task), plow.tally(task), plow.competing_with(job))
+  _ = (plow.forecast(until), plow.headroom(task, cost, until))
   plow.set_cost(task, cost)
   _ = plow.step(until)
   _ = plow.next_violation(until)
