@@ -82,7 +82,12 @@ pub fn History.spare(self) -> Spare {
 
 // The same window, with every older outcome cleared. Those have no effect on the schedule.
 internal fn History.trimmed(self) -> History {
-  History { ..self, bits: @bits & (u64.max_value() >> (64 - @promise.window)) }
+  claim result.spare() == @spare() and has_too_few_hits(result) == has_too_few_hits(self)
+
+  bits = @bits & (u64.max_value() >> (64 - @promise.window))
+  prove every age in 0..@promise.window { has_bit(bits, age) == has_bit(@bits, age) }
+  prove every jobs in 0..=@promise.window { hits_among(bits, jobs) == hits_among(@bits, jobs) }
+  History { ..self, bits }
 }
 
 // The age of the nth newest hit, counting n from 1. It's a binary search with no branches.
@@ -107,6 +112,18 @@ pub spec fn History.follows(self, earlier: History, is_hit: Bool) -> Bool {
   @promise == earlier.promise
     and has_bit(@bits, 0) == is_hit
     and every age in 1..64 { has_bit(@bits, age) == has_bit(earlier.bits, age - 1) }
+}
+
+pub spec fn History.extended(self, is_hit: Bool) -> History {
+  History { ..self, bits: (@bits <<% 1) | u64(Int(is_hit)) }
+}
+
+// The next window depends only on this one and the new outcome.
+pub proof fn window_follows_window(earlier: History, is_hit: Bool, later: History) {
+  require later.follows(earlier, is_hit)
+  claim later.trimmed() == earlier.trimmed().extended(is_hit).trimmed()
+
+  prove later.bits == earlier.extended(is_hit).bits by bits
 }
 
 pub spec fn has_too_few_hits(history: History) -> Bool {
