@@ -99,7 +99,7 @@ fn Trial.find_cycle(edit self, limit: Time) -> Cycle? {
     // A job can last for very many rounds, so those with no outcome are passed over. Every cycle
     // has a round with an outcome, unless there are no tasks.
     start = @scheduler.now
-    if @scheduler.task_count() > 0 { @run_to_outcome(limit) }
+    if @scheduler.task_count() > 0 and not @run_to_outcome(limit) { return none }
     end = start + max(1, @scheduler.now - start).round_up(round)
     if end > limit { return none }
 
@@ -126,13 +126,18 @@ fn Trial.run_until(edit self, until: Time) {
   }
 }
 
-fn Trial.run_to_outcome(edit self, until: Time) {
+// Returns whether there was an outcome by that time.
+fn Trial.run_to_outcome(edit self, until: Time) -> Bool {
   claim @scheduler.slots.size == old @scheduler.slots.size
   claim @scheduler.now >= old @scheduler.now
 
-  while @step(until) is some(:ran(_)) {
+  while @step(until) is some(event) {
     decreases @scheduler.events_left()
+
+    if event is :settled(_) { return true }
   }
+
+  false
 }
 
 fn Trial.step(edit self, until: Time) -> Event? {
