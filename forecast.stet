@@ -21,6 +21,7 @@ pub data Cycle {
 // Looks ahead from just where the scheduler stands, no further than `run_until(limit)` would go.
 pub fn Scheduler.forecast(self, limit: Time) -> Forecast {
   claim terminates
+  claim result.is_true_of(@state())
 
   look_ahead(self, limit, :whole_forecast)
 }
@@ -29,6 +30,8 @@ pub fn Scheduler.forecast(self, limit: Time) -> Forecast {
 type Goal = whole_forecast | verdict_only
 
 fn look_ahead(take scheduler: Scheduler, limit: Time, goal: Goal) -> Forecast {
+  claim result.is_true_of((old scheduler).state())
+
   var trial = Trial.new(scheduler, goal)
   cycle = trial.find_cycle(limit)
   if cycle is none { trial.run_until(limit) }
@@ -66,14 +69,25 @@ type Trial {
   earliest: Violation? = none,
   first_violations: List<Outcome?>,
   fewest_spare: List<Spare>,
+  progress: ProofOnly<Progress>,
 }
   claim @first_violations.size == @scheduler.slots.size
   claim @fewest_spare.size == @scheduler.slots.size
+  claim is_consistent(@progress.start)
+  claim is_reached(@progress.start, @progress.moves, @scheduler.state())
+  claim every first in @first_violations { first is none or @earliest is not none }
+  claim every id, first in @first_violations {
+    (first is none) == (violations_in(@progress.start, @progress.moves, id) == 0)
+  }
+  claim every id, fewest in @fewest_spare {
+    fewest == fewest_spare_in(@progress.start, @progress.moves, id)
+  }
 
 fn Trial.new(take scheduler: Scheduler, goal: Goal) -> Trial {
   first_violations = List<Outcome?>.filled(scheduler.task_count(), none)
   fewest_spare: List<Spare> = scheduler.slots.map(slot => slot.history.spare())
-  Trial { scheduler, goal, first_violations, fewest_spare }
+  spec progress = Progress { start: scheduler.state(), moves: 0 }
+  Trial { scheduler, goal, first_violations, fewest_spare, progress: proof_only(progress) }
 }
 
 // Runs until the schedule has repeated, the goal is met, or the next round would end after the
@@ -84,6 +98,9 @@ fn Trial.new(take scheduler: Scheduler, goal: Goal) -> Trial {
 // there's a mark that's inside the cycle and stays for all of it, so the cycle is found by round
 // 4j.
 fn Trial.find_cycle(edit self, limit: Time) -> Cycle? {
+  claim @progress.start == old @progress.start
+  claim if result is some(cycle) { cycle.is_true_of(@progress.start, @first_violations) }
+
   round = try @scheduler.round()
   base = @scheduler.base()
   if base > limit { return none }
@@ -92,9 +109,11 @@ fn Trial.find_cycle(edit self, limit: Time) -> Cycle? {
   if @has_met_goal() { return none }
 
   var mark = Mark.new(@scheduler)
+  spec var marked = @progress.moves
   loop {
     decreases max_time - @scheduler.now
-    invariant mark.time <= @scheduler.now and mark.tallies.size == @scheduler.slots.size
+    invariant @progress.start == old @progress.start and mark.is_after(@progress.start, marked)
+    invariant 0 <= @scheduler.now - mark.time <= @progress.moves - marked
 
     // A job can last for very many rounds, so those with no outcome are passed over. Every cycle
     // has a round with an outcome, unless there are no tasks.
@@ -107,18 +126,22 @@ fn Trial.find_cycle(edit self, limit: Time) -> Cycle? {
     if @has_met_goal() { return none }
 
     if mark.is_repeated_by(@scheduler) {
+      proof mark_shows_all(mark, marked, self)
       tallies = mark.tallies_until(@scheduler)
       return Cycle { ticks: end - mark.time, tallies, fewest_spare: @fewest_spare }
     }
 
-    if end - base >= 2 * (mark.time - base) { mark = Mark.new(@scheduler) }
+    if end - base >= 2 * (mark.time - base) {
+      mark = Mark.new(@scheduler)
+      spec marked = @progress.moves
+    }
   }
 }
 
 fn Trial.has_met_goal(self) -> Bool { @goal == :verdict_only and @earliest is not none }
 
 fn Trial.run_until(edit self, until: Time) {
-  claim @scheduler.slots.size == old @scheduler.slots.size
+  claim @has_run_on_from(old self)
   claim @has_met_goal() or @scheduler.now == max(old @scheduler.now, until)
 
   while not @has_met_goal() and @step(until) is not none {
@@ -128,8 +151,7 @@ fn Trial.run_until(edit self, until: Time) {
 
 // Returns whether there was an outcome by that time.
 fn Trial.run_to_outcome(edit self, until: Time) -> Bool {
-  claim @scheduler.slots.size == old @scheduler.slots.size
-  claim @scheduler.now >= old @scheduler.now
+  claim @has_run_on_from(old self)
 
   while @step(until) is some(event) {
     decreases @scheduler.events_left()
@@ -141,7 +163,18 @@ fn Trial.run_to_outcome(edit self, until: Time) -> Bool {
 }
 
 fn Trial.step(edit self, until: Time) -> Event? {
+  claim @has_run_on_from(old self) and @scheduler.now <= max(old @scheduler.now, until)
+  claim if result is none {
+    @scheduler.now >= until
+  } else {
+    @scheduler.events_left() < (old @scheduler).events_left()
+  }
+
+  spec before = @scheduler.state()
   event = @scheduler.step(until)
+  proof step_makes_moves(@progress.start, @progress.moves, before, event, @scheduler.state())
+  spec moves = @progress.moves + moves_in_step(before, event, @scheduler.state())
+  @progress = proof_only(Progress { start: @progress.start, moves })
   some(:settled(outcome)) = event else return event
 
   id = outcome.job.task
@@ -173,6 +206,7 @@ fn Mark.new(scheduler: Scheduler) -> Mark {
 
 fn Mark.is_repeated_by(self, later: Scheduler) -> Bool {
   proved require later.slots.size == @standings.size
+  claim if result { @matches(later.state()) }
 
   for id, slot in later.slots {
     if slot.standing(later.now) != @standings[id] { return false }
@@ -192,4 +226,77 @@ fn Mark.tallies_until(self, later: Scheduler) -> List<Tally> {
       violations: after.violations - before.violations,
     }
   })
+}
+
+// Nothing that it says will never happen ever does, however the scheduler runs on from that state.
+spec fn Forecast.is_true_of(self, start: State) -> Bool {
+  @first_violations.size == start.slots.size
+    and (if @verdict is :safe { is_safe(start) })
+    and (if @cycle is some(cycle) { cycle.is_true_of(start, @first_violations) })
+}
+
+spec fn is_safe(start: State) -> Bool {
+  every id in 0..start.slots.size { never_breaks(start, id) }
+}
+
+spec fn Cycle.is_true_of(self, start: State, first_violations: [Outcome?]) -> Bool {
+  @fewest_spare.size == start.slots.size
+    and (every id, fewest in @fewest_spare { always_spares(start, id, fewest) })
+    and every id, first in first_violations { first is not none or never_breaks(start, id) }
+}
+
+// What holds of every future holds of a real scheduler, after any calls that only move its clock.
+pub proof fn running_on_is_foreseen(start: Scheduler, later: Scheduler, id: Size) {
+  require later.has_come_from(start) and later.has_only_stepped_since(start)
+  require id < start.slots.size and id < later.slots.size
+  claim if never_breaks(start.state(), id) {
+    later.tally(id).violations == start.tally(id).violations
+  }
+
+  claim every misses: Spare {
+    if always_spares(start.state(), id, misses) { later.history(id).spare() >= misses }
+  }
+
+  prove Future { changes: later.changes_since(start), end: later.state() }.starts_at(start.state())
+}
+
+// Where a trial began, and how many of future.stet's moves it has made.
+spec data Progress { start: State, moves: Int }
+
+spec fn Trial.has_run_on_from(self, earlier: Trial) -> Bool {
+  @progress.start == earlier.progress.start
+    and 0 <= @scheduler.now - earlier.scheduler.now <= @progress.moves - earlier.progress.moves
+}
+
+spec fn Mark.matches(self, state: State) -> Bool {
+  state.slots.size == @standings.size
+    and every id, slot in state.slots { slot.standing(state.now) == @standings[id] }
+}
+
+spec fn Mark.is_after(self, start: State, moves: Int) -> Bool {
+  moves >= 0
+    and @standings.size == start.slots.size
+    and every id, place in places_after(start, moves) {
+      Standing { window, age, remaining } = @standings[id]
+      place == Place { task: start.slots[id].task, window, age, remaining }
+    }
+}
+
+proof fn mark_shows_all(mark: Mark, marked: Int, trial: Trial) {
+  spec start = trial.progress.start
+
+  require mark.is_after(start, marked) and marked < trial.progress.moves
+  require mark.matches(trial.scheduler.state())
+
+  claim every id, fewest in trial.fewest_spare { always_spares(start, id, fewest) } by {
+    repeat_shows_all(start, marked, trial.progress.moves, id)
+  }
+
+  claim every id, first in trial.first_violations {
+    first is not none or never_breaks(start, id)
+  } by {
+    repeat_shows_all(start, marked, trial.progress.moves, id)
+  }
+
+  prove repeats(start, marked, trial.progress.moves)
 }

@@ -16,8 +16,23 @@ pub fn Scheduler.headroom(self, task: Size, ceiling: Span, limit: Time) -> Headr
   require task < @task_count()
   claim terminates
 
+  // The answer is just under the cost that stopped it, or else is the ceiling.
+  spec present = @slots[task].task.cost
+  spec last = result.cost else (present - 1)
+  claim if result.cost is some(cost) { present <= cost }
+  claim match result.stopped_by {
+    :ceiling => last == max(ceiling, present - 1)
+    :broken(cost, _) | :unknown(cost) => cost == last + 1 and cost <= ceiling
+  }
+
+  // No cost up to the answer ever breaks a promise.
+  claim every cost in present..=last { is_safe_with(@state(), task, cost) }
+
   var greatest: Span? = none
-  for cost in @slots[task].task.cost..=ceiling {
+  for cost in @slots[task].task.cost..ceiling + 1 {
+    invariant greatest == if cost > present { cost - 1 } else { none }
+    invariant every lower in present..cost { is_safe_with(@state(), task, lower) }
+
     var changed = self
     changed.set_cost(task, cost)
     match look_ahead(changed, limit, :verdict_only).verdict {
@@ -28,4 +43,10 @@ pub fn Scheduler.headroom(self, task: Size, ceiling: Span, limit: Time) -> Headr
   }
 
   Headroom { cost: greatest, stopped_by: :ceiling }
+}
+
+spec fn is_safe_with(start: State, task: Size, cost: Span) -> Bool {
+  every changed: State {
+    if is_right_cost_change(start, task, cost, changed) { is_safe(changed) }
+  }
 }

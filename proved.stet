@@ -1,8 +1,8 @@
 // Laws about several calls. This file is only here for its proofs, and users can't import it.
 import ./history { History, Promise, hits_among }
-import ./jobs { Job, Outcome, Task }
+import ./jobs { Job, Outcome, Span, Task, Time }
 import ./rules { State }
-import ./scheduler { Scheduler }
+import ./scheduler { Scheduler, running_on_is_foreseen }
 import ./slot { Slot }
 import ./traces { Change, leads_to }
 
@@ -21,6 +21,24 @@ pub fn is_broken_by_misses(start: History, misses: Size) -> Bool {
   }
 
   later.is_broken()
+}
+
+// A task that's said never to break its promise doesn't, even far past the forecast's limit.
+pub fn is_forecast_borne_out(start: Scheduler, task: Size, limit: Time, until: Time) -> Bool {
+  require task < start.task_count()
+  claim result
+
+  forecast = start.forecast(limit)
+  var later = copy start
+  _ = later.run_until(until)
+  proof running_on_is_foreseen(start, later, task)
+
+  is_kept = later.tally(task).violations == start.tally(task).violations
+  if forecast.verdict is :safe and not is_kept { return false }
+
+  cycle = forecast.cycle else return true
+  (is_kept or forecast.first_violations[task] is not none)
+    and later.history(task).spare() >= cycle.fewest_spare[task]
 }
 
 // No call refuses an argument that README.md allows. `must not panic` can't say so, since it takes

@@ -2,11 +2,16 @@
 // next, so the work depends on the number of jobs and not on the number of ticks.
 part forecast, headroom
 
+import ./future {
+  Future, Place, always_spares, fewest_spare_in, is_consistent, is_reached, moves_in_step,
+  never_breaks, places_after, repeat_shows_all, repeats, step_makes_moves, violations_in,
+}
 import ./history { History, Spare, has_too_few_hits }
 import ./jobs { Event, Job, Outcome, Run, Span, Tally, Task, Time, Violation, max_time }
 import ./keys
 import ./rules {
-  State, all_have_competed, goes_first, has_same_work, is_open, is_right_step, none_has_competed,
+  State, all_have_competed, goes_first, has_same_work, is_open, is_right_cost_change, is_right_step,
+  none_has_competed,
 }
 import ./slot { Slot, Standing }
 import ./tournament { Tournament }
