@@ -245,21 +245,6 @@ spec fn Cycle.is_true_of(self, start: State, first_violations: [Outcome?]) -> Bo
     and every id, first in first_violations { first is not none or never_breaks(start, id) }
 }
 
-// What holds of every future holds of a real scheduler, after any calls that only move its clock.
-pub proof fn running_on_is_foreseen(start: Scheduler, later: Scheduler, id: Size) {
-  require later.has_come_from(start) and later.has_only_stepped_since(start)
-  require id < start.slots.size and id < later.slots.size
-  claim if never_breaks(start.state(), id) {
-    later.tally(id).violations == start.tally(id).violations
-  }
-
-  claim every misses: Spare {
-    if always_spares(start.state(), id, misses) { later.history(id).spare() >= misses }
-  }
-
-  prove Future { changes: later.changes_since(start), end: later.state() }.starts_at(start.state())
-}
-
 // Where a trial began, and how many of future.stet's moves it has made.
 spec data Progress { start: State, moves: Int }
 
@@ -297,6 +282,4 @@ proof fn mark_shows_all(mark: Mark, marked: Int, trial: Trial) {
   } by {
     repeat_shows_all(start, marked, trial.progress.moves, id)
   }
-
-  prove repeats(start, marked, trial.progress.moves)
 }

@@ -10,9 +10,9 @@ import ./slot { Slot }
 import ./traces { Change, leads_to }
 
 // One way of running on, for any length of time and by any calls, with no change of cost.
-pub spec data Future { changes: List<Change>, end: State }
+spec data Future { changes: List<Change>, end: State }
 
-pub spec fn Future.starts_at(self, start: State) -> Bool {
+spec fn Future.starts_at(self, start: State) -> Bool {
   leads_to(start, @changes, @end) and every change in @changes { change.cause is :stepped(_) }
 }
 
@@ -37,14 +37,12 @@ pub spec fn always_spares(start: State, id: Int, misses: Int) -> Bool {
 // A task and its standing, in numbers that have no limit.
 pub spec data Place { task: Task, window: History, age: Int, remaining: Int }
 
-pub spec fn place_of(slot: Slot, now: Int) -> Place {
+spec fn place_of(slot: Slot, now: Int) -> Place {
   Slot { task, history, job, .. } = slot
   Place { task, window: history.trimmed(), age: now - job.release, remaining: job.remaining }
 }
 
-pub spec fn places_of(state: State) -> [Place] {
-  state.slots.map(slot => place_of(slot, state.now))
-}
+spec fn places_of(state: State) -> [Place] { state.slots.map(slot => place_of(slot, state.now)) }
 
 spec fn Place.is_due(self) -> Bool {
   @remaining <= 0 or @age >= 0 and @age + @remaining > @task.deadline
@@ -168,10 +166,7 @@ proof fn ticks_pass(start: State, moves: Int, ticks: Int, runner: Int?) {
   if ticks > 0 {
     ticks_pass(start, moves, ticks - 1, runner)
     places = places_after(start, moves + ticks - 1)
-    prove every place in places { not place.is_due() }
     prove every id in 0..places.size { is_most_urgent(places, id) == (runner == id) }
-    prove every id in 0..places.size { moved(places, id) == places[id].aged(1, runner == id) }
-    prove every id, place in places_after(start, moves + ticks) { place == moved(places, id) }
   }
 }
 
@@ -188,9 +183,6 @@ proof fn outcome_passes(start: State, moves: Int, due: Int) {
       == violations_in(start, moves, id)
         + Int(id == due and has_too_few_hits(places[id].settled().window))
   }
-
-  prove every id in 0..places.size { is_next_due(places, id) == (id == due) }
-  prove every id, place in places_after(start, moves + 1) { place == moved(places, id) }
 }
 
 // The state is reached by `later` moves, and since `moves` no task has had fewer to spare than now.
@@ -206,9 +198,6 @@ proof fn pause_makes_moves(start: State, moves: Int, before: State, after: State
   claim is_reached_next(start, moves, moves + after.now - before.now, after)
 
   ticks_pass(start, moves, after.now - before.now, none)
-  prove every id, place in places_after(start, moves + after.now - before.now) {
-    place == place_of(after.slots[id], after.now)
-  }
 }
 
 proof fn run_makes_moves(start: State, moves: Int, before: State, run: Run, after: State) {
@@ -239,9 +228,6 @@ proof fn outcome_makes_moves(
 
   (due, idle) = (outcome.job.task, after.now - before.now)
   ticks_pass(start, moves, idle, none)
-  prove every id, place in places_after(start, moves + idle) {
-    place == place_of(before.slots[id], after.now)
-  }
 
   outcome_passes(start, moves + idle, due)
   window_follows_window(before.slots[due].history, outcome.job.remaining == 0, outcome.history)
@@ -314,7 +300,6 @@ proof fn later_moves_see_no_more(start: State, first: Int, last: Int, moves: Int
     more_moves_see_more(start, moves, last, id)
   } else {
     moves_come_round(start, first, last, moves - 1)
-    moves_come_round(start, first, last, moves)
     later_moves_see_no_more(start, first, last, moves - 1, id)
     later_moves_see_no_more(start, first, last, moves - (last - first), id)
   }

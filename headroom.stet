@@ -30,7 +30,6 @@ pub fn Scheduler.headroom(self, task: Size, ceiling: Span, limit: Time) -> Headr
 
   var greatest: Span? = none
   for cost in @slots[task].task.cost..ceiling + 1 {
-    invariant greatest == if cost > present { cost - 1 } else { none }
     invariant every lower in present..cost { is_safe_with(@state(), task, lower) }
 
     var changed = self

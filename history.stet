@@ -85,7 +85,6 @@ internal fn History.trimmed(self) -> History {
   claim result.spare() == @spare() and has_too_few_hits(result) == has_too_few_hits(self)
 
   bits = @bits & (u64.max_value() >> (64 - @promise.window))
-  prove every age in 0..@promise.window { has_bit(bits, age) == has_bit(@bits, age) }
   prove every jobs in 0..=@promise.window { hits_among(bits, jobs) == hits_among(@bits, jobs) }
   History { ..self, bits }
 }

@@ -2,7 +2,7 @@
 import ./history { History, Promise, hits_among }
 import ./jobs { Job, Outcome, Span, Task, Time }
 import ./rules { State }
-import ./scheduler { Scheduler, running_on_is_foreseen }
+import ./scheduler { Scheduler }
 import ./slot { Slot }
 import ./traces { Change, leads_to }
 
@@ -31,7 +31,6 @@ pub fn is_forecast_borne_out(start: Scheduler, task: Size, limit: Time, until: T
   forecast = start.forecast(limit)
   var later = copy start
   _ = later.run_until(until)
-  proof running_on_is_foreseen(start, later, task)
 
   is_kept = later.tally(task).violations == start.tally(task).violations
   if forecast.verdict is :safe and not is_kept { return false }

@@ -3,8 +3,8 @@
 part forecast, headroom
 
 import ./future {
-  Future, Place, always_spares, fewest_spare_in, is_consistent, is_reached, moves_in_step,
-  never_breaks, places_after, repeat_shows_all, repeats, step_makes_moves, violations_in,
+  Place, always_spares, fewest_spare_in, is_consistent, is_reached, moves_in_step, never_breaks,
+  places_after, repeat_shows_all, repeats, step_makes_moves, violations_in,
 }
 import ./history { History, Spare, has_too_few_hits }
 import ./jobs { Event, Job, Outcome, Run, Span, Tally, Task, Time, Violation, max_time }
