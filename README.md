@@ -4,6 +4,7 @@ An overload scheduler for tasks that must meet some number of every few deadline
 - The task with the fewest misses to spare runs first, and preempts any other. A tie goes to the earlier deadline, and then to the task that was listed first.
 - A job is dropped at the first moment that it can no longer finish. If it's queued behind an earlier job of its task, it waits for that one's outcome.
 - Each broken promise is reported with the jobs that were competing for the processor.
+- A forecast says whether the promises hold for ever, and a task's headroom says how far its cost can grow.
 
 ## Using it
 Add this folder to your program with `stet add DIR plow/deadlines`.
@@ -42,6 +43,8 @@ spreader broke its promise at 16: +--
 | `competing_with(job)` | Lists the other jobs that wanted the last tick. Call it before the next `step`. |
 | `set_cost(task, cost)` | Changes how long a task's jobs take, apart from one that has already competed for the processor. |
 | `history(task)`, `tally(task)` | Give a task's recent outcomes and misses to spare, and its totals. |
+| `forecast(limit)` | Says what will happen if no cost changes again. |
+| `headroom(task, ceiling, limit)` | Says how far a task's cost can grow and stay safe. |
 
 A tick is any length that you like, and times go up to 2^60. A `History` also works by itself, with `record`, `spare` and `is_broken`, if you have a scheduler of your own.
 
@@ -49,10 +52,44 @@ The policy is greedy. It may skip a job that has misses to spare even when there
 
 demo/main.stet drives a snowplow into a storm: `stet build demo/main.stet -o tmp/demo && tmp/demo`.
 
+## Forecasts
+`forecast(limit)` runs a copy of the scheduler from just where it stands, so asking changes nothing. It looks no further than `run_until(limit)` would, and doesn't report an outcome that's already recorded.
+
+```stet
+match scheduler.forecast(1_000_000).verdict {
+  :safe => Console.print("no promise will ever be broken")
+  :broken(earliest) => Console.print("a promise is broken at {earliest.outcome.time}")
+  :unknown => Console.print("no violation and no cycle by the limit")
+}
+```
+
+A *round* is the least common multiple of the periods, or 1 with no tasks. Rounds are counted from the *base*, which is the present time or the latest start, whichever is later. The schedule has *repeated* when, at a round's end, every task stands as it did at the base or at one earlier round's end: it has the same window of outcomes, and its oldest open job is as far from its release, with as much work left. The *cycle* is the shortest such gap. A forecast goes on past any violation, until it finds the cycle or reaches the limit.
+
+| Field | What it has |
+|-|-|
+| `verdict` | `:broken` with the earliest violation's whole report, or else `:safe` if the cycle was found, or else `:unknown`. |
+| `first_violations[task]` | The job, time and history of the task's first violation, if one was found. If the cycle was found too, a task with none never breaks its promise. |
+| `cycle` | None unless it was found. |
+| `cycle.ticks` | Its length. |
+| `cycle.tallies[task]` | The task's hits, misses and violations in one cycle, once the schedule repeats. |
+| `cycle.fewest_spare[task]` | The fewest misses that the task will ever have to spare, counting the present moment. |
+
+**Which limit is enough.** If the schedule has repeated by round j, any limit of at least the base plus 4j rounds finds the cycle, and a greater limit takes no longer. A smaller one may or may not find it. The clock ends at 2^60 (`max_time`), so a round that's longer than 2^60 minus the base gives no cycle, and the verdict is broken or unknown. Without a cycle, a forecast handles every job up to the limit, so give one that you can wait for if the periods have few factors in common.
+
+## Headroom
+`headroom(task, ceiling, limit)` forecasts each cost from the task's present one up to the ceiling, as if `set_cost` had just set it, and stops at the first that isn't safe. A higher cost may be safe again, which doesn't count.
+
+| Field | What it has |
+|-|-|
+| `cost` | The last safe cost. It's none if the present cost isn't safe, or is over the ceiling. |
+| `stopped_by` | `:ceiling`, `:broken(cost, violation)` with that cost's earliest report, or `:unknown(cost)`. |
+
 ## Speed
 Time jumps from one event to the next, and each takes about log n steps for n tasks. On an overloaded processor, bench/main.stet measured about 60 ns a job with 4 tasks, 130 ns with 1,000 and 800 ns with a million, which took 330 MB.
 
 A report takes about log n steps for each job that it lists. It may list one for every task, and `run_until` keeps all of those lists, so use `next_violation` for a long overload. To skip making them, use `step`, and test each outcome with `is_violation()`.
+
+A forecast takes about one and a half times as long as running over the same time. Its memory depends on the number of tasks, and not on the time that it covers. Headroom makes a forecast for every cost that it tries, so use the longest tick that suits you: the demo's radar took 0.05 s with a tick of a microsecond, and a minute with a tick of a nanosecond.
 
 ## What's proved
 These hold for any mix of `step`, `next_violation`, `run_until` and `set_cost`, wherever the caller stops. rules.stet says what one step or change of cost may do, and each of those calls is proved to change the scheduler in no other way (traces.stet).
@@ -72,10 +109,17 @@ These hold for any mix of `step`, `next_violation`, `run_until` and `set_cost`, 
 - `next_violation` and `run_until` return one report for each violation on their way, in order, and no others. Each has that outcome's job, time and history. `next_violation` stops right at the first.
 - A list of competing jobs has every other job that wanted the last tick, once each and most urgent first, and nothing else.
 
+**Forecasts and headroom**
+
+These hold however long the scheduler then runs, and by whichever calls, if no cost changes (future.stet).
+- After a safe verdict, there's never a violation.
+- If the cycle was found, a task with no first violation never has one, and no task ever has fewer misses to spare than the forecast says.
+- If any one cost from a task's present one up to its headroom is set now, there's never a violation. A headroom is either the ceiling, or one less than the cost that's said to have stopped it.
+
 **The calls**
-- `step`, `next_violation` and `run_until` always return, and `step` never allocates.
-- Once `run_until` returns, or one of the others returns none, the clock has reached `until` and no outcome is still due.
-- No call panics if there's enough memory, its task is in the list, its times are from 0 to 2^60, its periods, costs and deadlines are from 1 to 2^60, and the age given to `was_hit` is from 0 to 63.
+- `step`, `next_violation`, `run_until`, `forecast` and `headroom` always return, and `step` never allocates.
+- Once `run_until` returns, or `step` or `next_violation` returns none, the clock has reached `until` and no outcome is still due.
+- No call panics if there's enough memory, its task is in the list, its times and limits are from 0 to 2^60, its periods, costs, ceilings and deadlines are from 1 to 2^60, and the age given to `was_hit` is from 0 to 63.
 
 ## Where the proofs stop
 - The rules about the schedule and the competing jobs are about each task's oldest job that has no outcome. A job that's queued behind it doesn't compete, and isn't dropped, until its turn.
@@ -87,6 +131,8 @@ These hold for any mix of `step`, `next_violation`, `run_until` and `set_cost`, 
 That no promise is broken unless there's an overload, that long jobs and idle time are crossed in a few steps, that tasks which aren't competing hardly slow a call down (test/bystanders.stet), how a history or a promise is printed, and the demo.
 
 The proofs share the code's reading of the spec, so the scheduler is also compared with a model that goes tick by tick (tests/model.tests). That checks each call's answer and the state that it leaves, even for a caller who stops between two outcomes, changes a cost and goes on by another call. test/large.stet runs a million tasks, test/crowded.stet has them all in one report, and test/sparse.stet times half a million short reports among them.
+
+The rest of a forecast is only tested: that it finds the cycle within 4j rounds and looks no further than its limit, that the violations it gives are real and the earliest, the cycle's length and counts, and that the fewest misses to spare is really reached. So is the verdict on the cost that stops a headroom. tests/futures.tests compares all of that with the model running on, from any starting point, and test/foresight.stet tries a million tasks and millions of rounds.
 
 ## What's checked at run time
 Arguments. A number outside its type's range, or a task that isn't in the list, is a panic.
