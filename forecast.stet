@@ -90,13 +90,11 @@ fn Trial.new(take scheduler: Scheduler, goal: Goal) -> Trial {
   Trial { scheduler, goal, first_violations, fewest_spare, progress: proof_only(progress) }
 }
 
-// Runs until the schedule has repeated, the goal is met, or the next round would end after the
-// limit.
+// Runs until the schedule has repeated, the goal is met, or no more rounds end by the limit.
 //
 // This is Brent's method. A round's end is compared with just one mark, which moves on whenever the
 // time since the base has doubled. If the schedule has repeated by round j, then by round 3j
-// there's a mark that's inside the cycle and stays for all of it, so the cycle is found by round
-// 4j.
+// there's a mark that's inside the cycle and stays for all of it, so it's found by round 4j.
 fn Trial.find_cycle(edit self, limit: Time) -> Cycle? {
   claim @progress.start == old @progress.start
   claim if result is some(cycle) { cycle.is_true_of(@progress.start, @first_violations) }
@@ -218,14 +216,16 @@ fn Mark.is_repeated_by(self, later: Scheduler) -> Bool {
 fn Mark.tallies_until(self, later: Scheduler) -> List<Tally> {
   proved require later.slots.size == @tallies.size
 
-  List.filled_by(@tallies.size, id => {
-    (before, after) = (@tallies[id], later.tally(id))
-    Tally {
-      hits: after.hits - before.hits,
-      misses: after.misses - before.misses,
-      violations: after.violations - before.violations,
-    }
-  })
+  var tallies = List<Tally>()
+  for id, slot in later.slots {
+    tallies.push(Tally {
+      hits: slot.tally.hits - @tallies[id].hits,
+      misses: slot.tally.misses - @tallies[id].misses,
+      violations: slot.tally.violations - @tallies[id].violations,
+    })
+  }
+
+  tallies
 }
 
 // Nothing that it says will never happen ever does, however the scheduler runs on from that state.

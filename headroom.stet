@@ -6,8 +6,7 @@ pub data Headroom {
   stopped_by: Obstacle,
 }
 
-// The ceiling, or the first cost that didn't forecast safe. A broken one has its earliest
-// violation.
+// The ceiling, or the first cost that wasn't safe. A broken one has its earliest violation.
 pub type Obstacle = ceiling | broken(Span, Violation) | unknown(Span)
 
 // Forecasts each cost from the task's present one up to the ceiling, as if it alone were set now.
