@@ -11,10 +11,13 @@ fn events(edit plow: Scheduler, until: Time) -> List<Event> {
 }
 
 // Who has the processor in each tick: a for the first task, b for the second, or a dot for nobody.
-fn timeline(tasks: [Task], until: Time) -> Text {
+// The clock is also stopped at each of `stops` on the way.
+fn timeline(tasks: [Task], until: Time, stops: [Time] = []) -> Text {
   var plow = Scheduler.new(tasks), ticks = List.filled(until, u8('.'))
-  for event in events(edit plow, until) {
-    if event is :ran(run) { ticks[run.start..run.end].fill("abcdef"[run.job.task]) }
+  for stop in stops + [until] {
+    for event in events(edit plow, stop) {
+      if event is :ran(run) { ticks[run.start..run.end].fill("abcdef"[run.job.task]) }
+    }
   }
 
   ticks.utf8_lossy()
@@ -249,4 +252,59 @@ test "a new cost reaches a job that was released earlier, and is still queued" {
 test "a job that's dropped at its release is reported with the jobs of the tick before" {
   tasks = [task(1, 1, 9, 2), Task { ..task(1, 1, 9, 3), deadline: 2, start: 2 }]
   expect reports(tasks, 2) == ["b0 at 2: - against [a0]"]
+}
+
+test "a running job keeps the processor on an exact tie, wherever the clock is stopped" {
+  tasks = [task(1, 1, 4, 1), task(1, 1, 8, 5)]
+  expect timeline(tasks, 8) == "abbbbba."
+  expect timeline(tasks, 8, stops: [4]) == "abbbbba."
+  expect timeline(tasks, 8, stops: [0, 1, 2, 3, 4, 5, 6, 7]) == "abbbbba."
+}
+
+test "an earlier deadline or fewer misses to spare interrupts at once" {
+  expect timeline([Task { ..task(1, 1, 4, 1), deadline: 3 }, task(1, 1, 8, 5)], 8) == "abbbabb."
+  expect timeline([task(1, 1, 4, 1), task(1, 2, 8, 5)], 8) == "abbbabb."
+}
+
+test "a job that has lost the processor has lost its favor" {
+  tasks = [
+    Task { ..task(1, 1, 10, 2), deadline: 8, start: 2 },
+    task(1, 1, 10, 5),
+    Task { ..task(1, 1, 10, 1), deadline: 1, start: 3 },
+  ]
+  expect timeline(tasks, 8) == "bbbcaabb"
+
+  // It's listed in the order of the tasks again, from the first tick that it doesn't have.
+  hopeless = Task { ..task(1, 1, 1, 2), start: 3 }
+  expect reports(tasks + [hopeless], 4)
+    == ["d0 at 3: - against [b0 a0]", "d1 at 4: - against [c0 a0 b0]"]
+}
+
+test "a task's next job doesn't inherit the favor" {
+  tasks = [Task { ..task(1, 1, 4, 1), start: 4 }, task(1, 1, 4, 4)]
+  expect timeline(tasks, 5) == "bbbba"
+  expect outcomes(tasks, 5) == "b+4 a+5 b-5"
+}
+
+test "the job that had the last tick is listed ahead of its ties, even if it has just finished" {
+  tasks = [
+    Task { ..task(1, 1, 10, 1), deadline: 8, start: 2 },
+    task(1, 1, 10, each(6, 3)),
+    Task { ..task(1, 1, 10, 8), deadline: 9, start: 1 },
+  ]
+  expect reports(tasks, 10).first() == "c0 at 3: - against [b0 a0]"
+}
+
+test "the job that waits on a tie may miss, and outcomes still come in the order of the tasks" {
+  tasks = [task(1, 1, 4, 2), task(1, 1, 8, 5)]
+  expect timeline(tasks, 8) == "aabbbbb."
+  expect outcomes(tasks, 8) == "a+2 a-7 b+7"
+  expect reports(tasks, 8) == ["a1 at 7: - against [b0]"]
+}
+
+test "with the latest deadlines and the most to spare, the favor wins only an exact tie" {
+  running = Task { ..task(1, 64, max_time, 2), start: max_time - 2 }
+  rival = Task { ..task(1, 64, max_time, 1), start: max_time - 1 }
+  expect outcomes([Task { ..rival, deadline: max_time - 1 }, running], max_time) == "b+{max_time}"
+  expect outcomes([Task { ..rival, deadline: max_time - 2 }, running], max_time) == "a+{max_time}"
 }

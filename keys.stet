@@ -7,9 +7,10 @@ import ./tournament { absent }
 const task_limit: i128 = 1 << 56
 const word: i128 = 1 << 64
 
-// The job with the lowest key runs first.
-pub fn priority(job: Job) -> i128 {
-  (i128(job.spare) * word + i128(job.deadline)) * task_limit + i128(job.task)
+// The job with the lowest key runs first. A favored job is ahead of those that tie with it exactly.
+pub fn priority(job: Job, is_favored: Bool) -> i128 {
+  urgency = i128(job.spare) * word + i128(job.deadline) * 2 + i128(Int(not is_favored))
+  urgency * task_limit + i128(job.task)
 }
 
 // A job that has left the competition comes after every job that's still in it, and the latest to

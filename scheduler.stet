@@ -171,7 +171,7 @@ pub fn Scheduler.competing_with(self, job: Job) -> List<Job> {
   var others = @contenders()
   own = others.find_where(other => other.task == job.task and other.number == job.number)
   if own is some(at) { _ = others.swap_remove(at) }
-  others.sort_by(other => keys.priority(other))
+  others.sort_by(other => keys.priority(other, @slots[other.task].had_last_tick(@now)))
   others
 }
 
@@ -279,7 +279,12 @@ fn Scheduler.most_urgent(self) -> Size {
     slot.stage == :waiting or goes_first(@slots[result].job, slot.job)
   }
 
-  keys.task_of(@ranks.lowest())
+  var lowest = @ranks.lowest()
+  if @running is some(id) {
+    lowest = min(lowest, keys.priority(@slots[id].job, is_favored: true))
+  }
+
+  keys.task_of(lowest)
 }
 
 fn Scheduler.admit(edit self, id: Size) {

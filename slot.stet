@@ -49,8 +49,9 @@ pub fn Slot.timer(self, now: Time) -> i128 {
 }
 
 // A task with a contender ranks before every task without one, so a report needn't visit the rest.
+// A rank leaves out the running job's favor, so that switching between jobs changes no rank.
 pub fn Slot.rank(self) -> i128 {
-  if @stage != :waiting { return keys.priority(@job) }
+  if @stage != :waiting { return keys.priority(@job, is_favored: false) }
   if @departed is some(departure) { keys.departure(departure.time) } else { absent }
 }
 
@@ -77,6 +78,13 @@ pub fn Slot.settle(edit self, now: Time) -> Outcome {
 pub fn Slot.contender(self, now: Time) -> Job? {
   if @stage != :waiting { return @job }
   if @departed is some(departure) and departure.time == now { departure.job } else { none }
+}
+
+// Whether its contender had the tick before `now`. Of the jobs that have just left the competition,
+// that's the one that finished.
+pub fn Slot.had_last_tick(self, now: Time) -> Bool {
+  if @stage != :waiting { return @stage == :running }
+  @contender(now) is some(job) and job.remaining == 0
 }
 
 // All that a task's future depends on, apart from its own settings and the other tasks.

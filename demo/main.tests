@@ -22,7 +22,7 @@ test "the demo begins with each weather's verdict and the radar's headroom" {
     clearing for ever: safe
     radar's headroom: up to 16 ms
       stopped by 17 ms, which is broken
-      197 ms: position #3 broke 1 of 4 with ----
+      195 ms: blade #9 broke 4 of 5 with -+++-
         against radar #7, due at 200 with 0 to spare
     """
 }
@@ -30,7 +30,7 @@ test "the demo begins with each weather's verdict and the radar's headroom" {
 test "the plow skips jobs in snow, and breaks no promise until the whiteout" {
   (_, drive) = output()
   (before, after) = drive.cut_text("whiteout")
-  expect before.contains("position: 26 hit, 14 missed, 0 broken so far")
+  expect before.contains("position: 25 hit, 15 missed, 0 broken so far")
   expect not before.contains(" broke ")
   expect after is some(rest)
     and rest.contains("2053 ms: radar #82 broke 2 of 3 with -+-\n    against blade #102")

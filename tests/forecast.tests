@@ -166,8 +166,8 @@ fn room(headroom: Headroom) -> Text {
 fn radar_room(ceiling: Int) -> Text { room(snowplow().headroom(1, ceiling, max_time)) }
 
 test radar_room {
-  max_time => "16, as 17 breaks d3 at 197: ---- against [b7]"
-  25       => "16, as 17 breaks d3 at 197: ---- against [b7]"
+  max_time => "16, as 17 breaks a9 at 195: -+++- against [b7]"
+  25       => "16, as 17 breaks a9 at 195: -+++- against [b7]"
   16       => "16, by the ceiling"
   10       => "10, by the ceiling"
   4        => "4, by the ceiling"

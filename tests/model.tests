@@ -12,6 +12,7 @@ pub type Model {
   workers: List<Worker>,
   pub readonly now: Int = 0,
   pub readonly queue: List<Job> = [],  // The jobs that wanted the tick which has just ended.
+  last_run: Job? = none,               // The one that had it.
 }
 
 pub fn Model.new(tasks: [Task]) -> Model { Model { workers: tasks.map(task => Worker { task }) } }
@@ -50,13 +51,23 @@ pub fn Model.outcomes_until(edit self, until: Int) -> List<Settled> {
 
 // Lets one tick pass, and returns the job that had it, as it was beforehand.
 pub fn Model.tick(edit self) -> Job? {
-  @queue = @released_jobs().sorted_by(job => (job.spare, job.deadline, job.task))
-  chosen: Job? = @queue.first()
+  chosen = @next_to_run()
+  @queue = in_order(@released_jobs(), favored: chosen)
   if edit @queue.first() is some(job) { job.remaining -= 1 }
   for job in @queue { @workers[job.task].remaining = job.remaining }
 
   @now += 1
+  @last_run = chosen
   chosen
+}
+
+fn Model.next_to_run(self) -> Job? { in_order(@released_jobs(), favored: @last_run).first() }
+
+fn in_order(jobs: [Job], favored: Job?) -> List<Job> {
+  jobs.sorted_by(job => {
+    is_favored = favored?.task == job.task and favored?.number == job.number
+    (job.spare, job.deadline, not is_favored, job.task)
+  })
 }
 
 // Records the outcome of the first job that's finished or hopeless, if there is one.
