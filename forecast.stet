@@ -95,6 +95,8 @@ fn Trial.new(take scheduler: Scheduler, goal: Goal) -> Trial {
 // This is Brent's method. A round's end is compared with just one mark, which moves on whenever the
 // time since the base has doubled. If the schedule has repeated by round j, then by round 3j
 // there's a mark that's inside the cycle and stays for all of it, so it's found by round 4j.
+// Two standings can differ just by a favor that decides nothing, but not a tick later, so that
+// still holds: the mark only has to come after the cycle's first moment.
 fn Trial.find_cycle(edit self, limit: Time) -> Cycle? {
   claim @progress.start == old @progress.start
   claim if result is some(cycle) { cycle.is_true_of(@progress.start, @first_violations) }
@@ -262,7 +264,7 @@ spec fn Mark.is_after(self, start: State, moves: Int) -> Bool {
   moves >= 0
     and @standings.size == start.slots.size
     and every id, place in places_after(start, moves) {
-      Standing { window, age, remaining } = @standings[id]
+      Standing { window, age, remaining, is_favored: _ } = @standings[id]
       place == Place { task: start.slots[id].task, window, age, remaining }
     }
 }

@@ -92,10 +92,16 @@ pub data Standing {
   window: History,
   age: Int,  // The ticks since its oldest open job's release, which is negative before then.
   remaining: Time,
+  is_favored: Bool,  // That job had the last tick, so it wins an exact tie.
 }
 
 pub fn Slot.standing(self, now: Time) -> Standing {
-  Standing { window: @history.trimmed(), age: now - @job.release, remaining: @job.remaining }
+  Standing {
+    window: @history.trimmed(),
+    age: now - @job.release,
+    remaining: @job.remaining,
+    is_favored: @stage == :running,
+  }
 }
 
 // Whether the job has wanted any tick so far. The rules of a step say just when this changes.

@@ -133,6 +133,30 @@ test "a forecast of jobs that last for many rounds is what running on shows" {
   }
 }
 
+// Each row is a task's hits, window, period, cost, deadline and start. In each set, two rounds end
+// alike apart from which job wins a tie. Random tasks hardly ever do that.
+const false_repeats: List<List<(Int, Int, Int, Int, Int, Int)>> = [
+  [(2, 4, 3, 2, 4, 0), (1, 1, 3, 2, 7, 6)],
+  [(1, 1, 3, 1, 2, 5), (1, 2, 4, 4, 7, 0), (1, 4, 3, 2, 4, 4)],
+  [(1, 2, 5, 2, 9, 0), (1, 2, 5, 5, 5, 1), (1, 1, 5, 2, 10, 1)],
+  [(2, 4, 4, 2, 2, 0), (1, 1, 4, 2, 6, 0), (1, 2, 4, 3, 5, 0)],
+]
+
+test "the schedule hasn't repeated if a different job now wins a tie" {
+  var rng = random.new(1)
+  for rows in false_repeats {
+    tasks = rows.map(((hits, window, period, cost, deadline, start)) => {
+      Task { promise: Promise { hits, window }, period, cost, deadline, start }
+    })
+
+    var plow = Scheduler.new(tasks), model = Model.new(tasks)
+    for now in 0..30 {
+      expect plow.run_until(now) == model.run_until(now)
+      expect_true_forecasts(plow, model, edit rng)
+    }
+  }
+}
+
 fn headroom_by_running(model: Model, id: Size, ceiling: Int) -> Headroom {
   var headroom = Headroom { cost: none, stopped_by: :ceiling }
   for cost in model.cost(id)..=ceiling {

@@ -119,8 +119,9 @@ pub fn Model.base(self) -> Int {
   max(@now, @workers.map(worker => worker.task.start).max() else 0)
 }
 
-// A task's window of outcomes, and its oldest open job's time since release and work left.
-pub data Position { window: List<Bool>, since_release: Int, remaining: Int }
+// A task's window of outcomes, its oldest open job's time since release and work left, and whether
+// that job gets the next tick.
+pub data Position { window: List<Bool>, since_release: Int, remaining: Int, is_next: Bool }
 
 pub fn Model.positions(self) -> List<Position> {
   List.filled_by(@workers.size, id => {
@@ -128,7 +129,8 @@ pub fn Model.positions(self) -> List<Position> {
     recent = outcomes.last_items(task.promise.window)
     window = List.filled(task.promise.window - recent.size, true) + recent
     job = @oldest_job(id)
-    Position { window, since_release: @now - job.release, remaining: job.remaining }
+    is_next = @next_to_run() == job
+    Position { window, since_release: @now - job.release, remaining: job.remaining, is_next }
   })
 }
 
