@@ -279,13 +279,11 @@ fn Scheduler.most_urgent(self) -> Size {
     slot.stage == :waiting or goes_first(@slots[result].job, slot.job)
   }
 
-  var lowest = @ranks.lowest()
-  if @running is some(id) {
-    lowest = min(lowest, keys.priority(@slots[id].job, is_favored: true))
-  }
-
-  keys.task_of(lowest)
+  first = keys.task_of(@ranks.lowest())
+  if @running is some(id) and is_exact_tie(@slots[id].job, @slots[first].job) { id } else { first }
 }
+
+fn is_exact_tie(a: Job, b: Job) -> Bool { a.deadline == b.deadline and a.spare == b.spare }
 
 fn Scheduler.admit(edit self, id: Size) {
   proved require id < @slots.size and @slots[id].stage == :waiting
