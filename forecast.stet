@@ -264,8 +264,8 @@ spec fn Mark.is_after(self, start: State, moves: Int) -> Bool {
   moves >= 0
     and @standings.size == start.slots.size
     and every id, place in places_after(start, moves) {
-      Standing { window, age, remaining, is_favored: _ } = @standings[id]
-      place == Place { task: start.slots[id].task, window, age, remaining }
+      Standing { window, age, remaining, is_favored } = @standings[id]
+      place == Place { task: start.slots[id].task, window, age, remaining, is_favored }
     }
 }
 

@@ -4,7 +4,7 @@
 // each one outcome or one tick, that depend only on how the tasks stand. Any run of steps makes the
 // same moves, so once the tasks stand as they did before, the moves in between come round for ever.
 import ./history { History, has_too_few_hits, window_follows_window }
-import ./jobs { Event, Outcome, Run, Task }
+import ./jobs { Event, Outcome, Run, Task, Time }
 import ./rules { State, is_right_step }
 import ./slot { Slot }
 import ./traces { Change, leads_to }
@@ -35,11 +35,17 @@ pub spec fn always_spares(start: State, id: Int, misses: Int) -> Bool {
 }
 
 // A task and its standing, in numbers that have no limit.
-pub spec data Place { task: Task, window: History, age: Int, remaining: Int }
+pub spec data Place { task: Task, window: History, age: Int, remaining: Int, is_favored: Bool }
 
-spec fn place_of(slot: Slot, now: Int) -> Place {
+spec fn place_of(slot: Slot, now: Time) -> Place {
   Slot { task, history, job, .. } = slot
-  Place { task, window: history.trimmed(), age: now - job.release, remaining: job.remaining }
+  Place {
+    task,
+    window: history.trimmed(),
+    age: now - job.release,
+    remaining: job.remaining,
+    is_favored: slot.is_favored(now),
+  }
 }
 
 spec fn places_of(state: State) -> [Place] { state.slots.map(slot => place_of(slot, state.now)) }
@@ -50,11 +56,13 @@ spec fn Place.is_due(self) -> Bool {
 
 spec fn Place.settled(self) -> Place {
   window = @window.extended(@remaining == 0).trimmed()
-  Place { ..self, window, age: @age - @task.period, remaining: @task.cost }
+  Place { ..self, window, age: @age - @task.period, remaining: @task.cost, is_favored: false }
 }
 
 spec fn Place.aged(self, ticks: Int, is_running: Bool) -> Place {
-  Place { ..self, age: @age + ticks, remaining: @remaining - if is_running { ticks } else { 0 } }
+  remaining = @remaining - if is_running { ticks } else { 0 }
+  is_favored = if ticks > 0 { is_running } else { @is_favored }
+  Place { ..self, age: @age + ticks, remaining, is_favored }
 }
 
 spec fn is_next_due(places: [Place], id: Int) -> Bool {
@@ -63,10 +71,11 @@ spec fn is_next_due(places: [Place], id: Int) -> Bool {
     and every other in 0..id { not places[other].is_due() }
 }
 
-spec fn outranks(a: Place, b: Place, wins_tie: Bool) -> Bool {
+spec fn outranks(a: Place, b: Place, is_listed_first: Bool) -> Bool {
   if a.window.spare() != b.window.spare() { return a.window.spare() < b.window.spare() }
   (a_left, b_left) = (a.task.deadline - a.age, b.task.deadline - b.age)
-  if a_left != b_left { a_left < b_left } else { wins_tie }
+  if a_left != b_left { return a_left < b_left }
+  if a.is_favored != b.is_favored { a.is_favored } else { is_listed_first }
 }
 
 spec fn is_most_urgent(places: [Place], id: Int) -> Bool {
@@ -111,13 +120,14 @@ pub spec fn fewest_spare_in(start: State, moves: Int, id: Int) -> Int {
   if moves <= 0 { spare } else { min(fewest_spare_in(start, moves - 1, id), spare) }
 }
 
-// What a job says of its task is true, and no job has finished before its release.
+// What a job says of its task is true, and no job has finished or is favored before its release.
 pub spec fn is_consistent(state: State) -> Bool {
   every id, slot in state.slots {
     slot.job.task == id
       and slot.job.spare == slot.history.spare()
       and slot.job.deadline == slot.job.release + slot.task.deadline
-      and (slot.job.remaining > 0 or slot.job.release <= state.now)
+      and (slot.job.release <= state.now
+        or slot.job.remaining > 0 and not slot.is_favored(state.now))
   }
 }
 

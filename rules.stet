@@ -32,8 +32,8 @@ spec fn is_right_run(before: State, run: Run, after: State) -> Bool {
     and end <= start + job.remaining <= job.deadline
 
   // No job that's released before the run ends is more urgent.
-  is_most_urgent = every slot in before.slots {
-    if slot.job.release < end { goes_first(job, slot.job) }
+  is_most_urgent = before.has_job(job) and every slot in before.slots {
+    if slot.job.release < end { before.prefers(before.slots[job.task], slot) }
   }
 
   // The run doesn't go past the first moment at which another job can no longer finish.
@@ -43,6 +43,7 @@ spec fn is_right_run(before: State, run: Run, after: State) -> Bool {
     and after.slots.size == before.slots.size
     and every id, slot in after.slots {
       slot.has_worked(before.slots[id], if id == job.task { end - start } else { 0 })
+        and slot.had_last_tick(end) == (id == job.task)
     }
 
   before.may_idle_until(start)
@@ -101,6 +102,8 @@ pub spec fn none_has_competed(before: State, after: State) -> Bool {
     slot.has_competed() == (earlier.has_competed() and slot.job.number == earlier.job.number)
       and slot.contender(after.now)
         == if after.now == before.now { earlier.contender(before.now) } else { none }
+      and slot.had_last_tick(after.now)
+        == (after.now == before.now and earlier.had_last_tick(before.now))
   }
 }
 
@@ -117,10 +120,22 @@ pub spec fn State.lists_competitors(self, job: Job, listed: [Job]) -> Bool {
   }
 
   is_in_order = every later in 0..listed.size {
-    every earlier in 0..later { not goes_first(listed[later], listed[earlier]) }
+    every earlier in 0..later {
+      (a, b) = (listed[later], listed[earlier])
+      not goes_first(a, @gave_last_tick_to(a), b, @gave_last_tick_to(b))
+    }
   }
 
   has_only_those and has_them_all and is_in_order
+}
+
+spec fn State.gave_last_tick_to(self, contender: Job) -> Bool {
+  contender.task < @slots.size and @slots[contender.task].had_last_tick(@now)
+}
+
+// Whether the first task's open job would get the next tick before the second's.
+pub spec fn State.prefers(self, a: Slot, b: Slot) -> Bool {
+  goes_first(a.job, a.is_favored(@now), b.job, b.is_favored(@now))
 }
 
 spec fn is_same_job(a: Job, b: Job) -> Bool { a.task == b.task and a.number == b.number }
@@ -143,11 +158,12 @@ pub spec fn has_same_work(after: [Slot], before: [Slot]) -> Bool {
   after.size == before.size and every id, slot in after { slot.has_worked(before[id], 0) }
 }
 
-// The spec's order: the fewest misses to spare, and then the earlier deadline. The order of the
-// tasks settles what's left.
-pub spec fn goes_first(a: Job, b: Job) -> Bool {
+// The spec's order: the fewest misses to spare, and then the earlier deadline. An exact tie goes to
+// the job that had the last tick, and the order of the tasks settles what's left.
+spec fn goes_first(a: Job, is_a_favored: Bool, b: Job, is_b_favored: Bool) -> Bool {
   if a.spare != b.spare { return a.spare < b.spare }
   if a.deadline != b.deadline { return a.deadline < b.deadline }
+  if is_a_favored != is_b_favored { return is_a_favored }
   a.task <= b.task
 }
 

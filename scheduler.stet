@@ -10,7 +10,7 @@ import ./history { History, Spare, has_too_few_hits }
 import ./jobs { Event, Job, Outcome, Run, Span, Tally, Task, Time, Violation, max_time }
 import ./keys
 import ./rules {
-  State, all_have_competed, goes_first, has_same_work, is_open, is_right_cost_change, is_right_step,
+  State, all_have_competed, has_same_work, is_open, is_right_cost_change, is_right_step,
   none_has_competed,
 }
 import ./slot { Slot, Standing }
@@ -276,7 +276,7 @@ fn Scheduler.most_urgent(self) -> Size {
   proved require @has_competition()
   claim result < @slots.size and @slots[result].stage != :waiting
   claim every slot in @slots {
-    slot.stage == :waiting or goes_first(@slots[result].job, slot.job)
+    slot.stage == :waiting or @state().prefers(@slots[result], slot)
   }
 
   first = keys.task_of(@ranks.lowest())
@@ -326,6 +326,7 @@ fn Scheduler.run(edit self, id: Size, end: Time) -> Run {
 
 fn Scheduler.settle(edit self, id: Size) -> Outcome {
   proved require id < @slots.size and @slots[id].job.release <= @now
+  proved require not is_open(@slots[id].job, @now)
   claim none_has_competed((old self).state(), @state())
 
   outcome = @slots[id].settle(@now)

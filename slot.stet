@@ -107,6 +107,9 @@ pub fn Slot.standing(self, now: Time) -> Standing {
 // Whether the job has wanted any tick so far. The rules of a step say just when this changes.
 pub spec fn Slot.has_competed(self) -> Bool { @stage != :waiting }
 
+// Whether it's the open job that had the last tick, and not the task's job before it.
+pub spec fn Slot.is_favored(self, now: Time) -> Bool { @has_competed() and @had_last_tick(now) }
+
 pub spec fn Slot.is_sound(self, now: Int) -> Bool {
   @history.promise == @task.promise
     and @job.spare == @history.spare()
