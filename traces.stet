@@ -1,7 +1,7 @@
 // A trace lists the changes that a scheduler has made, so that a claim can say that a long run is
 // made of steps that each kept the rules. Only proofs use this file, and no trace is ever stored.
 import ./history { has_too_few_hits }
-import ./jobs { Event, Outcome, Span, Violation }
+import ./jobs { Event, Outcome, Run, Span, Violation }
 import ./rules { State, is_right_cost_change, is_right_step }
 
 pub spec type Cause = stepped(Event?) | new_cost(Size, Span)
@@ -21,6 +21,11 @@ pub spec fn leads_to(start: State, changes: [Change], end: State) -> Bool {
   last.after == end
     and last.keeps_rules()
     and leads_to(start, changes[..changes.size - 1], last.before)
+}
+
+// It's a step that gave a job this run, by the rules.
+pub spec fn Change.is_run(self, run: Run) -> Bool {
+  @cause == :stepped(:ran(run)) and @keeps_rules()
 }
 
 pub spec fn Change.outcome(self) -> Outcome? {
