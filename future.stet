@@ -10,7 +10,7 @@ import ./slot { Slot }
 import ./traces { Change, leads_to }
 
 // One way of running on, for any length of time and by any calls, with no change of cost.
-spec data Future { changes: List<Change>, end: State }
+pub spec data Future { changes: List<Change>, end: State }
 
 spec fn Future.starts_at(self, start: State) -> Bool {
   leads_to(start, @changes, @end) and every change in @changes { change.cause is :stepped(_) }
@@ -101,6 +101,12 @@ pub spec fn places_after(start: State, moves: Int) -> [Place] {
   range_list(0, places.size).map(id => moved(places, id))
 }
 
+spec fn ticks_in(start: State, moves: Int) -> Int {
+  if moves <= 0 { return 0 }
+  is_tick = every place in places_after(start, moves - 1) { not place.is_due() }
+  ticks_in(start, moves - 1) + Int(is_tick)
+}
+
 spec fn breaks_next(places: [Place], id: Int) -> Bool {
   is_next_due(places, id) and has_too_few_hits(places[id].settled().window)
 }
@@ -135,6 +141,7 @@ pub spec fn is_consistent(state: State) -> Bool {
 pub spec fn is_reached(start: State, moves: Int, state: State) -> Bool {
   moves >= 0
     and is_consistent(state)
+    and state.now == start.now + ticks_in(start, moves)
     and state.slots.size == start.slots.size
     and places_of(state) == places_after(start, moves)
     and every id, slot in state.slots {
@@ -161,6 +168,7 @@ spec fn is_steady(places: [Place], ticks: Int, runner: Int?) -> Bool {
 proof fn ticks_pass(start: State, moves: Int, ticks: Int, runner: Int?) {
   require moves >= 0 and ticks >= 0
   require ticks == 0 or is_steady(places_after(start, moves), ticks, runner)
+  claim ticks_in(start, moves + ticks) == ticks_in(start, moves) + ticks
   claim every id, place in places_after(start, moves + ticks) {
     place == places_after(start, moves)[id].aged(ticks, runner == id)
   }
@@ -184,6 +192,7 @@ proof fn outcome_passes(start: State, moves: Int, due: Int) {
   require moves >= 0 and is_next_due(places_after(start, moves), due)
 
   spec places = places_after(start, moves)
+  claim ticks_in(start, moves + 1) == ticks_in(start, moves)
   claim every id, place in places_after(start, moves + 1) {
     place == if id == due { places[id].settled() } else { places[id] }
   }
@@ -279,6 +288,48 @@ proof fn future_makes_moves(start: State, future: Future) {
     future_makes_moves(start, Future { changes: earlier, end: last.before })
     step_makes_moves(start, moves_in(earlier), last.before, event, last.after)
   }
+}
+
+// One way of running on, whose last step is this run.
+pub spec data Route { earlier: Future, run: Run, end: State }
+
+pub spec fn Route.covers(self, start: State, tick: Int) -> Bool {
+  @earlier.starts_at(start)
+    and is_right_step(@earlier.end, :ran(@run), @end)
+    and @run.start <= tick < @run.end
+}
+
+pub spec fn Route.moves_before(self, tick: Int) -> Int {
+  moves_in(@earlier.changes) + tick - @earlier.end.now
+}
+
+// The tick is one of the moves, and that move chooses the run's job.
+pub proof fn tick_is_move(start: State, route: Route, tick: Int) {
+  require is_consistent(start) and route.covers(start, tick)
+
+  spec moves = route.moves_before(tick)
+  claim moves >= 0 and ticks_in(start, moves) == tick - start.now
+  claim ticks_in(start, moves + 1) == tick + 1 - start.now
+  claim is_most_urgent(places_after(start, moves), route.run.job.task)
+  claim places_after(start, moves)[route.run.job.task].age == tick - route.run.job.release
+
+  Route { earlier, run, .. } = route
+  future_makes_moves(start, earlier)
+  ticks_pass(start, moves_in(earlier.changes), run.start - earlier.end.now, none)
+  began = route.moves_before(run.start)
+  prove every id, place in places_after(start, began) {
+    place == place_of(earlier.end.slots[id], run.start)
+  }
+
+  ticks_pass(start, began, tick - run.start, run.job.task)
+  ticks_pass(start, began, tick + 1 - run.start, run.job.task)
+}
+
+pub proof fn more_moves_take_longer(start: State, few: Int, many: Int) {
+  require 0 <= few <= many
+  claim ticks_in(start, few) <= ticks_in(start, many)
+
+  if few < many { more_moves_take_longer(start, few, many - 1) }
 }
 
 // The tasks stand after `last` moves as they did after `first`.

@@ -1,4 +1,5 @@
 // Laws about several calls. This file is only here for its proofs, and users can't import it.
+import ./future { Route, is_consistent, more_moves_take_longer, tick_is_move }
 import ./history { History, Promise, hits_among }
 import ./jobs { Job, Outcome, Run, Span, Task, Time }
 import ./rules { State, is_open }
@@ -120,6 +121,19 @@ proof fn favor_lasts(start: State, changes: [Change], end: State, id: Size) {
 
   if changes.last() is some(last) {
     favor_lasts(start, changes[..changes.size - 1], last.before, id)
+  }
+}
+
+// Wherever two callers stop the clock, they give a tick to the same job.
+pub proof fn stops_make_no_difference(start: State, one: Route, other: Route, tick: Int) {
+  require is_consistent(start) and one.covers(start, tick) and other.covers(start, tick)
+  claim one.run.job.task == other.run.job.task and one.run.job.release == other.run.job.release
+
+  tick_is_move(start, one, tick)
+  tick_is_move(start, other, tick)
+  (first, second) = (one.moves_before(tick), other.moves_before(tick))
+  if first != second {
+    more_moves_take_longer(start, min(first, second) + 1, max(first, second))
   }
 }
 
