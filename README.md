@@ -1,7 +1,7 @@
 # deadlines
 An overload scheduler for tasks that must meet some number of every few deadlines, such as 3 of any 5. It simulates one processor, and keeps each task's recent hits and misses in one 64-bit word.
 
-- The task with the fewest misses to spare runs first, and preempts any other. A tie goes to the earlier deadline, and then to the task that was listed first.
+- The task with the fewest misses to spare runs first, and preempts any other. A tie goes to the earlier deadline, then to the job that had the last tick, and then to the task that was listed first. So an exact tie never interrupts a job.
 - A job is dropped at the first moment that it can no longer finish. If it's queued behind an earlier job of its task, it waits for that one's outcome.
 - Each broken promise is reported with the jobs that were competing for the processor.
 - A forecast says whether the promises hold for ever, and a task's headroom says how far its cost can grow.
@@ -63,7 +63,7 @@ match scheduler.forecast(1_000_000).verdict {
 }
 ```
 
-A *round* is the least common multiple of the periods, or 1 with no tasks. Rounds are counted from the *base*, which is the present time or the latest start, whichever is later. The schedule has *repeated* when, at a round's end, every task stands as it did at the base or at one earlier round's end: it has the same window of outcomes, and its oldest open job is as far from its release, with as much work left. The *cycle* is the shortest such gap. A forecast goes on past any violation, until it finds the cycle or reaches the limit.
+A *round* is the least common multiple of the periods, or 1 with no tasks. Rounds are counted from the *base*, which is the present time or the latest start, whichever is later. The schedule has *repeated* when, at a round's end, every task stands as it did at the base or at one earlier round's end: it has the same window of outcomes, and its oldest open job is as far from its release, with as much work left. The same task must also be next to run, since an exact tie depends on which job had the last tick. The *cycle* is the shortest such gap. A forecast goes on past any violation, until it finds the cycle or reaches the limit.
 
 | Field | What it has |
 |-|-|
@@ -95,7 +95,9 @@ A forecast takes about one and a half times as long as running over the same tim
 These hold for any mix of `step`, `next_violation`, `run_until` and `set_cost`, wherever the caller stops. rules.stet says what one step or change of cost may do, and each of those calls is proved to change the scheduler in no other way (traces.stet).
 
 **The schedule**
-- No released job has fewer misses to spare than the one that's running, or as few and an earlier deadline. The order of the tasks settles a tie.
+- No released job has fewer misses to spare than the one that's running, or as few and an earlier deadline. An exact tie goes to the job that had the last tick, and not to its task's next job. The order of the tasks settles any other tie.
+- An unfinished job loses the processor only to one with fewer misses to spare, or with as few and an earlier deadline (proved.stet).
+- Two callers who run on from the same point, and change no cost, never give a tick to different jobs, wherever each stops the clock (proved.stet). With changes of cost on the way, that's only tested.
 - A job gets time only if it's been released and can still finish. It's dropped only if it can't, and at the first moment that it can't.
 - The processor is idle only while no released job is waiting.
 
@@ -107,7 +109,7 @@ These hold for any mix of `step`, `next_violation`, `run_until` and `set_cost`, 
 **The reports**
 - An outcome is a violation exactly when too many of the jobs in its window didn't finish.
 - `next_violation` and `run_until` return one report for each violation on their way, in order, and no others. Each has that outcome's job, time and history. `next_violation` stops right at the first.
-- A list of competing jobs has every other job that wanted the last tick, once each and most urgent first, and nothing else.
+- A list of competing jobs has every other job that wanted the last tick, once each and most urgent first, and nothing else. The one that had that tick is ahead of those that tie with it, even if it has just finished, and other ties are in the order of the tasks.
 
 **Forecasts and headroom**
 
