@@ -225,9 +225,6 @@ proof fn run_makes_moves(start: State, moves: Int, before: State, run: Run, afte
 
   idle = run.start - before.now
   ticks_pass(start, moves, idle, none)
-  prove every id, place in places_after(start, moves + idle) {
-    place == place_of(before.slots[id], run.start)
-  }
 
   ticks_pass(start, moves + idle, run.end - run.start, run.job.task)
   prove every id, place in places_after(start, moves + after.now - before.now) {
@@ -317,9 +314,6 @@ pub proof fn tick_is_move(start: State, route: Route, tick: Int) {
   future_makes_moves(start, earlier)
   ticks_pass(start, moves_in(earlier.changes), run.start - earlier.end.now, none)
   began = route.moves_before(run.start)
-  prove every id, place in places_after(start, began) {
-    place == place_of(earlier.end.slots[id], run.start)
-  }
 
   ticks_pass(start, began, tick - run.start, run.job.task)
   ticks_pass(start, began, tick + 1 - run.start, run.job.task)
