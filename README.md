@@ -48,7 +48,7 @@ spreader broke its promise at 16: +--
 
 A tick is any length that you like, and times go up to 2^60. A `History` also works by itself, with `record`, `spare` and `is_broken`, if you have a scheduler of your own.
 
-The policy is greedy. It may skip a job that has misses to spare even when there's time for every job, and under overload it may break a promise that some other schedule would keep. There's no overload if each task's cost, divided by the shorter of its period and its deadline, adds up to at most 1.
+The policy is greedy. It may skip a job that has misses to spare even when there's time for every job, and under overload it may break a promise that some other schedule would keep. There's no overload if each task's cost, divided by the shorter of its period and its deadline, adds up to at most 1. That's for costs that don't change: a job that keeps its old cost can overload the processor for a while.
 
 demo/main.stet drives a snowplow into a storm: `stet build demo/main.stet -o tmp/demo && tmp/demo`.
 
@@ -74,7 +74,7 @@ A *round* is the least common multiple of the periods, or 1 with no tasks. Round
 | `cycle.tallies[task]` | The task's hits, misses and violations in one cycle, once the schedule repeats. |
 | `cycle.fewest_spare[task]` | The fewest misses that the task will ever have to spare, counting the present moment. |
 
-**Which limit is enough.** If the schedule has repeated by round j, any limit of at least the base plus 4j rounds finds the cycle, and a greater limit takes no longer. A smaller one may or may not find it. The clock ends at 2^60 (`max_time`), so a round that's longer than 2^60 minus the base gives no cycle, and the verdict is broken or unknown. Without a cycle, a forecast handles every job up to the limit, so give one that you can wait for if the periods have few factors in common.
+**Which limit is enough.** If the schedule has repeated by round j, any limit of at least the base plus 4j rounds finds the cycle, and a greater limit takes no longer. A smaller one may or may not find it. The clock ends at 2^60 (`max_time`), so a round that's longer than 2^60 minus the base gives no cycle, and the verdict is broken or unknown. Without a cycle, a forecast handles every job up to the limit, so give one that you can wait for. The cycle can be very far off if the periods have few factors in common, and also in an overload with long windows or many tasks, even if the round is short.
 
 ## Headroom
 `headroom(task, ceiling, limit)` forecasts each cost from the task's present one up to the ceiling, as if `set_cost` had just set it, and stops at the first that isn't safe. A higher cost may be safe again, which doesn't count.
@@ -89,34 +89,35 @@ Time jumps from one event to the next, and each takes about log n steps for n ta
 
 A report takes about log n steps for each job that it lists. It may list one for every task, and `run_until` keeps all of those lists, so use `next_violation` for a long overload. To skip making them, use `step`, and test each outcome with `is_violation()`.
 
-A forecast takes about one and a half times as long as running over the same time. Its memory depends on the number of tasks, and not on the time that it covers. Headroom makes a forecast for every cost that it tries, so use the longest tick that suits you: the demo's radar took 0.05 s with a tick of a microsecond, and a minute with a tick of a nanosecond.
+A forecast takes about one and a half times as long as running over the same time. Its memory depends on the number of tasks, and not on the time that it covers. Headroom makes a forecast for every cost that it tries, so a longer tick is quicker, though it leaves out the costs in between. The demo's radar took 0.05 s with a tick of a microsecond, and a minute with a tick of a nanosecond.
 
 ## What's proved
-These hold for any mix of `step`, `next_violation`, `run_until` and `set_cost`, wherever the caller stops. rules.stet says what one step or change of cost may do, and each of those calls is proved to change the scheduler in no other way (traces.stet).
+These hold for any mix of `step`, `next_violation`, `run_until` and `set_cost`, wherever the caller stops. They're stated in rules.stet, traces.stet and proved.stet.
 
 **The schedule**
 - No released job has fewer misses to spare than the one that's running, or as few and an earlier deadline. An exact tie goes to the job that had the last tick, and not to its task's next job. The order of the tasks settles any other tie.
-- An unfinished job loses the processor only to one with fewer misses to spare, or with as few and an earlier deadline (proved.stet).
-- Two callers who run on from the same point, and change no cost, never give a tick to different jobs, wherever each stops the clock (proved.stet). With changes of cost on the way, that's only tested.
+- An unfinished job loses the processor only to one with fewer misses to spare, or with as few and an earlier deadline.
+- Where you stop the clock makes no difference to which job runs. If costs change on the way, that's only tested.
 - A job gets time only if it's been released and can still finish. It's dropped only if it can't, and at the first moment that it can't.
 - The processor is idle only while no released job is waiting.
 
 **The record**
 - A task's jobs are recorded once each and in order, and a job is a hit exactly when it got all of its time by its deadline. Of the outcomes that are due at one time, the first task's comes next.
-- After a run of any length, `history(task)` has that task's last 64 outcomes, and `tally(task)` counts all of its hits, misses and violations (proved.stet).
+- After a run of any length, `history(task)` has that task's last 64 outcomes, and `tally(task)` counts all of its hits, misses and violations.
 - A task with n misses to spare keeps its promise through n more misses in a row, and not through n + 1. One whose promise is already broken has none.
 
 **The reports**
 - An outcome is a violation exactly when too many of the jobs in its window didn't finish.
 - `next_violation` and `run_until` return one report for each violation on their way, in order, and no others. Each has that outcome's job, time and history. `next_violation` stops right at the first.
-- A list of competing jobs has every other job that wanted the last tick, once each and most urgent first, and nothing else. The one that had that tick is ahead of those that tie with it, even if it has just finished, and other ties are in the order of the tasks.
+- Those reports, and `competing_with`, list just the other jobs that wanted the last tick, once each and most urgent first. The one that had that tick is ahead of those that tie with it, even if it has just finished, and other ties are in the order of the tasks.
 
 **Forecasts and headroom**
 
 These hold however long the scheduler then runs, and by whichever calls, if no cost changes (future.stet).
-- After a safe verdict, there's never a violation.
+- After a safe verdict, there's never a new violation.
 - If the cycle was found, a task with no first violation never has one, and no task ever has fewer misses to spare than the forecast says.
-- If any one cost from a task's present one up to its headroom is set now, there's never a violation. A headroom is either the ceiling, or one less than the cost that's said to have stopped it.
+- If you set a task's cost right now, to anything from its present cost up to its headroom, there's never a new violation.
+- A headroom is either the ceiling, or one less than the cost that's said to have stopped it.
 
 **The calls**
 - `step`, `next_violation`, `run_until`, `forecast` and `headroom` always return, and `step` never allocates.
@@ -124,17 +125,25 @@ These hold however long the scheduler then runs, and by whichever calls, if no c
 - No call panics if there's enough memory, its task is in the list, its times and limits are from 0 to 2^60, its periods, costs, ceilings and deadlines are from 1 to 2^60, and the age given to `was_hit` is from 0 to 63.
 
 ## Where the proofs stop
-- The rules about the schedule and the competing jobs are about each task's oldest job that has no outcome. A job that's queued behind it doesn't compete, and isn't dropped, until its turn.
+- The rules about the schedule and the competing jobs are about each task's oldest job that has no outcome. A job that's queued behind it doesn't compete, and isn't dropped, until its turn. So its task can seem to have a miss to spare that's already lost.
 - The jobs before a task's first are taken to be hits.
+- A headroom doesn't cover a cost that's set later, a lower cost, or changes to two tasks. The demo's radar has a headroom of 16 ms at time 0, but breaks its promise if that cost is set at 55 ms.
+- A headroom covers only whole ticks. With a tick of a microsecond, that radar's is 15 ms, since 15.001 ms breaks its promise.
 - Nothing limits how long a call takes, or how much memory its reports need. The figures under Speed are only measured.
 - Nothing says that promises are kept whenever some schedule could keep them, and that isn't so.
 
 ## What's only tested
-That no promise is broken unless there's an overload, that long jobs and idle time are crossed in a few steps, that tasks which aren't competing hardly slow a call down (test/bystanders.stet), how a history or a promise is printed, and the demo.
+That no promise is broken if there's no overload and no cost changes, that long jobs and idle time are crossed in a few steps, that tasks which aren't competing hardly slow a call down (test/bystanders.stet), how a history or a promise is printed, and the demo.
 
 The proofs share the code's reading of the spec, so the scheduler is also compared with a model that goes tick by tick (tests/model.tests). That checks each call's answer and the state that it leaves, even for a caller who stops between two outcomes, changes a cost and goes on by another call. test/large.stet runs a million tasks, test/crowded.stet has them all in one report, and test/sparse.stet times half a million short reports among them.
 
-The rest of a forecast is only tested: that it finds the cycle within 4j rounds and looks no further than its limit, that the violations it gives are real and the earliest, the cycle's length and counts, and that the fewest misses to spare is really reached. So is the verdict on the cost that stops a headroom. tests/futures.tests compares all of that with the model running on, from any starting point, and test/foresight.stet tries a million tasks and millions of rounds.
+A forecast is proved right when it says "safe", but not when it says "broken" or "unknown". These are only tested:
+- It finds the cycle when its limit is enough (see Forecasts), and looks no further than that limit.
+- The violations that it gives are real and the earliest, and list the right competing jobs.
+- The cycle's length and counts are right, and each task really gets down to its fewest misses to spare.
+- A headroom isn't too low: the cost that stops it really is broken or unknown.
+
+tests/futures.tests compares all of that with the model running on, from any starting point, and test/foresight.stet tries a million tasks and millions of rounds.
 
 ## What's checked at run time
 Arguments. A number outside its type's range, or a task that isn't in the list, is a panic.
