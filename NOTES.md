@@ -1,7 +1,7 @@
 # Notes
 
 ## Open questions about the spec
-- Should "the schedule has repeated" also mean that the same task is next to run? The ticket on ties doesn't say. Two rounds can now end with every task standing alike and yet go on differently, because a different job had the last tick. Calling that a repeat would break rule 10, so I took the answer to be yes.
+None.
 
 ## Rules that must always hold
 1. The task with the fewest misses to spare runs first, and a tie goes to the earlier deadline. An exact tie, in both of those, goes to the job that had the last tick, or else to the task that's listed first.
@@ -38,3 +38,4 @@
 - A new cost leaves alone a job that has already competed for the processor. Any other job gets it, even one that was about to be dropped.
 - The clock never goes back. Running up to an earlier time doesn't move it, but still returns the outcomes that are already due.
 - A forecast is only about outcomes that are still to be recorded. It can be safe even though a promise was broken earlier, or is broken in a task's present window.
+- The schedule has repeated only if the same task is also next to run. Two rounds can end with every task standing alike and yet go on differently, because a different job had the last tick.
