@@ -133,7 +133,7 @@ test "a task that keeps hitting while it falls behind isn't safe" {
 
 test "a round that's too long for the clock gives no cycle" {
   forecast = for_ever([task(1, 1, 1 << 59, 1), task(1, 1, (1 << 59) - 1, 1)])
-  expect verdict(forecast) == "unknown" and cycle(forecast) == "none"
+  expect verdict(forecast) == "safe" and cycle(forecast) == "none"
 }
 
 test "a violation is still found when the round is too long" {
@@ -154,6 +154,54 @@ test "rounds with no outcome are passed over, however many there are" {
   expect plow.next_violation(max_time).map(report) == "a1024 at {max_time}: - against [a1023]"
 }
 
+// These use 14% of the processor, at 60, 30 and 50 Hz. A tick is a nanosecond.
+fn three_rates() -> Scheduler {
+  Scheduler.new([16_666_667, 33_333_333, 20_000_000].map(period => task(1, 1, period, 1_000_000)))
+}
+
+test "a light load is safe at once if no round ends by the limit" {
+  for limit in [0, 1 << 50, max_time] {
+    forecast = three_rates().forecast(limit)
+    expect verdict(forecast) == "safe" and cycle(forecast) == "none"
+    expect first_violations(forecast) == ["none", "none", "none"]
+  }
+}
+
+test "the snowplow is light until its clock moves" {
+  var plow = snowplow()
+  expect verdict(plow.forecast(0)) == "safe" and cycle(plow.forecast(0)) == "none"
+  _ = plow.run_until(1)
+  expect verdict(plow.forecast(0)) == "unknown"
+}
+
+test "shares are rounded up, and may add up to exactly 1" {
+  expect verdict(Scheduler.new(List.filled(2, task(1, 1, 2, 1))).forecast(0)) == "safe"
+
+  thirds = List.filled(3, task(1, 1, 3, 1))
+  expect verdict(Scheduler.new(thirds).forecast(0)) == "unknown"
+  expect verdict(for_ever(thirds)) == "safe" and for_ever(thirds).cycle?.ticks == 3
+}
+
+test "a deadline that's shorter than the period makes a share larger" {
+  hurried = Task { ..task(1, 1, 10, 2), deadline: 3 }
+  expect verdict(for_ever([hurried, hurried])) == "b0 at 2: - against [a0]"
+}
+
+test "a scheduler that has recorded an outcome isn't light, even at time 0" {
+  var plow = Scheduler.new([task(3, 3, 4, 5)])
+  _ = plow.run_until(0)
+  plow.set_cost(0, 2)
+  expect verdict(plow.forecast(max_time)) == "a1 at 6: +-+ against []"
+}
+
+test "a scheduler whose clock has moved isn't light, since a job may have an old cost" {
+  var plow = Scheduler.new([task(1, 1, 10, 9), Task { ..task(1, 1, 10, 1), start: 5 }])
+  _ = plow.run_until(11)
+  plow.set_cost(0, 1)
+  plow.set_cost(1, 9)
+  expect verdict(plow.forecast(max_time)) == "b1 at 17: - against [a1]"
+}
+
 fn room(headroom: Headroom) -> Text {
   cost = headroom.cost.map(greatest => "{greatest}") else "none"
   match headroom.stopped_by {
@@ -172,6 +220,18 @@ test radar_room {
   10       => "10, by the ceiling"
   4        => "4, by the ceiling"
   3        => "none, by the ceiling"
+}
+
+test "a light cost is headroom, however long a round is" {
+  plow = Scheduler.new([16_667, 33_333, 20_000].map(period => task(1, 1, period, 1000)))
+  for limit in [1_000_000, max_time] {
+    expect room(plow.headroom(0, 16_667, limit))
+      == "15333, as 15334 breaks a5 at 84669: - against [c4]"
+  }
+}
+
+test "with a limit of 0, a headroom is the greatest light cost" {
+  expect room(snowplow().headroom(1, 25, 0)) == "8, as 9 is unknown"
 }
 
 test "a safe cost above a broken one isn't headroom" {
