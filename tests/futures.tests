@@ -40,13 +40,14 @@ fn fewest_spare(take model: Model, until: Int) -> List<Spare> {
 }
 
 fn forecast_by_running(take model: Model, until: Int, cycle: Cycle?) -> Forecast {
+  is_light = model.is_light()
   violations = model.run_until(until)
   first_violations = List<Outcome?>.filled_by(model.task_count(), id => {
     violations.first_where(violation => violation.outcome.job.task == id)?.outcome
   })
 
   var verdict = Verdict.unknown
-  if cycle is not none { verdict = :safe }
+  if cycle is not none or is_light { verdict = :safe }
   if violations.first() is some(earliest) { verdict = :broken(earliest) }
   Forecast { verdict, first_violations, cycle }
 }
@@ -202,5 +203,54 @@ test "with a short limit, headroom agrees with each cost's own forecast" (seed: 
     } else {
       :unknown(next)
     },
+  }
+}
+
+// Between them the tasks take about the whole processor, so some sets are light and some just miss.
+fn nearly_full(edit rng: random.Rng, longest: Int) -> List<Task> {
+  count = 1 + rng.below(4)
+  List.filled_by(count, _ => {
+    (period, deadline) = (1 + rng.below(longest), 1 + rng.below(longest))
+    cost = max(1, min(period, deadline) / count - rng.below(2))
+    Task { ..random_task(edit rng, 5), period, cost, deadline }
+  })
+}
+
+test "with a limit of 0, just the light are safe, whatever was called at time 0" (seed: u32) {
+  var rng = random.new(seed)
+  tasks = nearly_full(edit rng, each(12, 1000, 4_000_000_000, max_time))
+  var plow = Scheduler.new(tasks), model = Model.new(tasks)
+  for _ in 0..6 {
+    expect plow.forecast(0) == forecast_by_running(model, 0, none)
+    if rng.below(3) == 0 {
+      expect plow.run_until(0) == model.run_until(0)
+    } else {
+      id = rng.below(tasks.size)
+      cost = 1 + rng.below(min(2 * tasks[id].cost, max_time))
+      plow.set_cost(id, cost)
+      model.set_cost(id, cost)
+    }
+  }
+}
+
+fn is_light_with(take model: Model, id: Size, cost: Int) -> Bool {
+  model.set_cost(id, cost)
+  model.is_light()
+}
+
+test "with a limit of 0, a headroom ends at the last light cost, however far off" (seed: u32) {
+  var rng = random.new(seed)
+  tasks = nearly_full(edit rng, each(12, 1000, 4_000_000_000, max_time - 1))
+  id = rng.below(tasks.size)
+  var plow = Scheduler.new(tasks), model = Model.new(tasks)
+  plow.set_cost(id, 1)
+  model.set_cost(id, 1)
+
+  last = plow.headroom(id, max_time, 0).cost
+  expect (last is not none) == model.is_light()
+  if last is some(cost) {
+    expect is_light_with(model, id, cost) and not is_light_with(model, id, cost + 1)
+    ceiling = 1 + rng.below(cost)
+    expect plow.headroom(id, ceiling, 0) == Headroom { cost: ceiling, stopped_by: :ceiling }
   }
 }

@@ -119,6 +119,18 @@ pub fn Model.base(self) -> Int {
   max(@now, @workers.map(worker => worker.task.start).max() else 0)
 }
 
+// The clock is at 0, no outcome is recorded, and the shares add up to at most 1.
+pub fn Model.is_light(self) -> Bool {
+  var billionths: i128 = 0
+  for worker in @workers {
+    Task { period, cost, deadline, .. } = worker.task
+    (work, ticks) = (i128(cost) * 1_000_000_000, i128(min(period, deadline)))
+    billionths += work / ticks + i128(Int(work % ticks != 0))
+  }
+
+  @now == 0 and @workers.all(worker => worker.outcomes.is_empty()) and billionths <= 1_000_000_000
+}
+
 // A task's window of outcomes, its oldest open job's time since release and work left, and whether
 // that job gets the next tick.
 pub data Position { window: List<Bool>, since_release: Int, remaining: Int, is_next: Bool }
