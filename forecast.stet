@@ -23,7 +23,12 @@ pub fn Scheduler.forecast(self, limit: Time) -> Forecast {
   claim terminates
   claim result.is_true_of(@state())
 
-  look_ahead(self, limit, :whole_forecast)
+  if not @is_light() { return look_ahead(self, limit, :whole_forecast) }
+
+  // There's no violation to look for, so it only runs while it may still find the cycle.
+  var trial = Trial.new(self, :whole_forecast)
+  cycle = trial.find_cycle(limit)
+  Forecast { verdict: :safe, first_violations: trial.first_violations, cycle }
 }
 
 // A verdict is known at the first violation, which may be long before the cycle or the limit.
@@ -103,7 +108,7 @@ fn Trial.find_cycle(edit self, limit: Time) -> Cycle? {
 
   round = try @scheduler.round()
   base = @scheduler.base()
-  if base > limit { return none }
+  if base + round > limit { return none }
 
   @run_until(base)
   if @has_met_goal() { return none }

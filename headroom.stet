@@ -10,7 +10,7 @@ pub data Headroom {
 pub type Obstacle = ceiling | broken(Span, Violation) | unknown(Span)
 
 // Forecasts each cost from the task's present one up to the ceiling, as if it alone were set now.
-// None can be skipped, since a higher cost can be safe where a lower one isn't.
+// Only the light ones can be skipped, since a higher cost can be safe where a lower one isn't.
 pub fn Scheduler.headroom(self, task: Size, ceiling: Span, limit: Time) -> Headroom {
   require task < @task_count()
   claim terminates
@@ -27,8 +27,13 @@ pub fn Scheduler.headroom(self, task: Size, ceiling: Span, limit: Time) -> Headr
   // No cost up to the answer ever breaks a promise.
   claim every cost in present..=last { is_safe_with(@state(), task, cost) }
 
-  var greatest: Span? = none
-  for cost in @slots[task].task.cost..ceiling + 1 {
+  var greatest: Span? = none, first: Int = @slots[task].task.cost
+  if first <= ceiling and @greatest_light_cost(task) is some(light) {
+    greatest = min(light, ceiling)
+    first = min(light, ceiling) + 1
+  }
+
+  for cost in first..ceiling + 1 {
     invariant every lower in present..cost { is_safe_with(@state(), task, lower) }
 
     var changed = self

@@ -1,6 +1,6 @@
 // Simulates one processor that any job can be preempted from. Time jumps from each event to the
 // next, so the work depends on the number of jobs and not on the number of ticks.
-part forecast, headroom
+part forecast, headroom, light
 
 import ./future {
   Place, always_spares, fewest_spare_in, is_consistent, is_reached, moves_in_step, never_breaks,

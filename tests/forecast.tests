@@ -144,7 +144,14 @@ test "a violation is still found when the round is too long" {
 test "a round may end at the clock's last tick, and no later" {
   longest = task(1, 1, max_time, max_time)
   expect cycle(for_ever([longest])) == "{max_time}: [1/0/0] sparing [0]"
-  expect verdict(for_ever([Task { ..longest, start: each(1, max_time) }])) == "unknown"
+
+  late = Task { ..longest, start: each(1, max_time) }
+  expect verdict(for_ever([late])) == "safe" and cycle(for_ever([late])) == "none"
+
+  // Once its clock has moved, it isn't light.
+  var plow = Scheduler.new([late])
+  _ = plow.run_until(1)
+  expect verdict(plow.forecast(max_time)) == "unknown"
 }
 
 test "rounds with no outcome are passed over, however many there are" {
@@ -165,6 +172,11 @@ test "a light load is safe at once if no round ends by the limit" {
     expect verdict(forecast) == "safe" and cycle(forecast) == "none"
     expect first_violations(forecast) == ["none", "none", "none"]
   }
+}
+
+test "a light load doesn't run up to a late start if no round ends by the limit" {
+  forecast = for_ever([task(1, 1, 2, 1), Task { ..task(1, 1, 2, 1), start: max_time - 1 }])
+  expect verdict(forecast) == "safe" and cycle(forecast) == "none"
 }
 
 test "the snowplow is light until its clock moves" {
