@@ -22,6 +22,7 @@ pub data Cycle {
 pub fn Scheduler.forecast(self, limit: Time) -> Forecast {
   claim terminates
   claim result.is_true_of(@state())
+  claim if is_light_load(@state()) { result.verdict is :safe }
 
   if not @is_light() { return look_ahead(self, limit, :whole_forecast) }
 

@@ -12,7 +12,7 @@ import ./traces { Change, leads_to }
 // One way of running on, for any length of time and by any calls, with no change of cost.
 pub spec data Future { changes: List<Change>, end: State }
 
-spec fn Future.starts_at(self, start: State) -> Bool {
+pub spec fn Future.starts_at(self, start: State) -> Bool {
   leads_to(start, @changes, @end) and every change in @changes { change.cause is :stepped(_) }
 }
 

@@ -1,4 +1,5 @@
 // Laws about several calls. This file is only here for its proofs, and users can't import it.
+import ./demand { billion, share_of }
 import ./future { Route, is_consistent, more_moves_take_longer, tick_is_move }
 import ./history { History, Promise, hits_among }
 import ./jobs { Job, Outcome, Run, Span, Task, Time }
@@ -39,6 +40,13 @@ pub fn is_forecast_borne_out(start: Scheduler, task: Size, limit: Time, until: T
   cycle = forecast.cycle else return true
   (is_kept or forecast.first_violations[task] is not none)
     and later.history(task).spare() >= cycle.fewest_spare[task]
+}
+
+// A new scheduler whose tasks' shares add up to at most 1 is called safe, with any limit.
+pub fn is_called_safe(tasks: [Task], limit: Time) -> Bool {
+  claim if tasks.sum(task => share_of(task)) <= billion { result }
+
+  Scheduler.new(tasks).forecast(limit).verdict is :safe
 }
 
 // No call refuses an argument that README.md allows. `must not panic` can't say so, since it takes

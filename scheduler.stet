@@ -2,6 +2,7 @@
 // next, so the work depends on the number of jobs and not on the number of ticks.
 part forecast, headroom, light
 
+import ./demand { billion, is_light_load, light_load_is_safe, load_of, share_of }
 import ./future {
   Place, always_spares, fewest_spare_in, is_consistent, is_reached, moves_in_step, never_breaks,
   places_after, repeat_shows_all, repeats, step_makes_moves, violations_in,
