@@ -67,17 +67,24 @@ A *round* is the least common multiple of the periods, or 1 with no tasks. Round
 
 | Field | What it has |
 |-|-|
-| `verdict` | `:broken` with the earliest violation's whole report, or else `:safe` if the cycle was found, or else `:unknown`. |
-| `first_violations[task]` | The job, time and history of the task's first violation, if one was found. If the cycle was found too, a task with none never breaks its promise. |
+| `verdict` | `:broken` with the earliest violation's whole report, or else `:safe` if the cycle was found or the scheduler is light, or else `:unknown`. |
+| `first_violations[task]` | The job, time and history of the task's first violation, if one was found. If the cycle was found too, or the verdict is safe, a task with none never breaks its promise. |
 | `cycle` | None unless it was found. |
 | `cycle.ticks` | Its length. |
 | `cycle.tallies[task]` | The task's hits, misses and violations in one cycle, once the schedule repeats. |
 | `cycle.fewest_spare[task]` | The fewest misses that the task will ever have to spare, counting the present moment. |
 
-**Which limit is enough.** If the schedule has repeated by round j, any limit of at least the base plus 4j rounds finds the cycle, and a greater limit takes no longer. A smaller one may or may not find it. The clock ends at 2^60 (`max_time`), so a round that's longer than 2^60 minus the base gives no cycle, and the verdict is broken or unknown. Without a cycle, a forecast handles every job up to the limit, so give one that you can wait for. The cycle can be very far off if the periods have few factors in common, and also in an overload with long windows or many tasks, even if the round is short.
+**Which limit is enough.** If the schedule has repeated by round j, any limit of at least the base plus 4j rounds finds the cycle, and a greater limit takes no longer. A smaller one may or may not find it. The clock ends at 2^60 (`max_time`), so a round that's longer than 2^60 minus the base gives no cycle, and the verdict is broken or unknown unless the scheduler is light. A forecast that looks for a cycle and finds none handles the jobs up to the limit, so give one that you can wait for. The cycle can be very far off if the periods have few factors in common, and also in an overload with long windows or many tasks, even if the round is short.
+
+## Light loads
+A task's *share* is its cost divided by the shorter of its period and its deadline, rounded up to a whole billionth. A scheduler is *light* if its clock is at 0, it has recorded no outcome, and the shares at the present costs add up to at most 1.
+
+A light scheduler forecasts safe with any limit. If no round ends by the limit, it answers at once, with no cycle. Otherwise it still looks for the cycle, which can take long, so ask for `forecast(0)` if you only want to know that a light load is safe.
+
+**Any other scheduler is safe only once its cycle is found,** however little of the processor it uses. So ask before you run it: once the clock has moved or an outcome is recorded, the same tasks may be unknown. Rounding counts too. Three tasks that each take exactly a third aren't light.
 
 ## Headroom
-`headroom(task, ceiling, limit)` forecasts each cost from the task's present one up to the ceiling, as if `set_cost` had just set it, and stops at the first that isn't safe. A higher cost may be safe again, which doesn't count.
+`headroom(task, ceiling, limit)` forecasts each cost from the task's present one up to the ceiling, as if `set_cost` had just set it, and stops at the first that isn't safe. A higher cost may be safe again, which doesn't count. The costs that leave the scheduler light are counted as safe all at once, without looking ahead.
 
 | Field | What it has |
 |-|-|
@@ -89,7 +96,7 @@ Time jumps from one event to the next, and each takes about log n steps for n ta
 
 A report takes about log n steps for each job that it lists. It may list one for every task, and `run_until` keeps all of those lists, so use `next_violation` for a long overload. To skip making them, use `step`, and test each outcome with `is_violation()`.
 
-A forecast takes about one and a half times as long as running over the same time. Its memory depends on the number of tasks, and not on the time that it covers. Headroom makes a forecast for every cost that it tries, so a longer tick is quicker, though it leaves out the costs in between. The demo's radar took 0.05 s with a tick of a microsecond, and a minute with a tick of a nanosecond.
+A forecast takes about one and a half times as long as running over the same time. Its memory depends on the number of tasks, and not on the time that it covers. Headroom makes a forecast for every cost that it tries beyond the light ones, so a longer tick is quicker, though it leaves out the costs in between. The demo's radar took 0.05 s with a tick of a microsecond, and a minute with a tick of a nanosecond.
 
 ## What's proved
 These hold for any mix of `step`, `next_violation`, `run_until` and `set_cost`, wherever the caller stops. They're stated in rules.stet, traces.stet and proved.stet.
@@ -113,11 +120,15 @@ These hold for any mix of `step`, `next_violation`, `run_until` and `set_cost`, 
 
 **Forecasts and headroom**
 
-These hold however long the scheduler then runs, and by whichever calls, if no cost changes (future.stet).
+These hold however long the scheduler then runs, and by whichever calls, if no cost changes (future.stet and demand.stet). They include the safe answers that come from being light.
 - After a safe verdict, there's never a new violation.
 - If the cycle was found, a task with no first violation never has one, and no task ever has fewer misses to spare than the forecast says.
 - If you set a task's cost right now, to anything from its present cost up to its headroom, there's never a new violation.
 - A headroom is either the ceiling, or one less than the cost that's said to have stopped it.
+
+**Light loads**
+- A new scheduler whose shares add up to at most 1 forecasts safe, with any limit.
+- It never breaks a promise, whatever the order and the starts. That holds even if costs change at any time, so long as none goes above what it was at first.
 
 **The calls**
 - `step`, `next_violation`, `run_until`, `forecast` and `headroom` always return, and `step` never allocates.
@@ -127,13 +138,13 @@ These hold however long the scheduler then runs, and by whichever calls, if no c
 ## Where the proofs stop
 - The rules about the schedule and the competing jobs are about each task's oldest job that has no outcome. A job that's queued behind it doesn't compete, and isn't dropped, until its turn. So its task can seem to have a miss to spare that's already lost.
 - The jobs before a task's first are taken to be hits.
-- A headroom doesn't cover a cost that's set later, a lower cost, or changes to two tasks. The demo's radar has a headroom of 16 ms at time 0, but breaks its promise if that cost is set at 55 ms.
+- Beyond the light costs, a headroom doesn't cover a cost that's set later or a lower cost. It never covers raising two tasks' costs. The demo's radar has a headroom of 16 ms at time 0, but breaks its promise if that cost is set at 55 ms.
 - A headroom covers only whole ticks. With a tick of a microsecond, that radar's is 15 ms, since 15.001 ms breaks its promise.
 - Nothing limits how long a call takes, or how much memory its reports need. The figures under Speed are only measured.
 - Nothing says that promises are kept whenever some schedule could keep them, and that isn't so.
 
 ## What's only tested
-That no promise is broken if there's no overload and no cost changes, that long jobs and idle time are crossed in a few steps, that tasks which aren't competing hardly slow a call down (test/bystanders.stet), how a history or a promise is printed, and the demo.
+That no promise is broken if there's no overload and no cost changes, where only rounding keeps the load from being light, that long jobs and idle time are crossed in a few steps, that tasks which aren't competing hardly slow a call down (test/bystanders.stet), how a history or a promise is printed, and the demo.
 
 The proofs share the code's reading of the spec, so the scheduler is also compared with a model that goes tick by tick (tests/model.tests). That checks each call's answer and the state that it leaves, even for a caller who stops between two outcomes, changes a cost and goes on by another call. test/large.stet runs a million tasks, test/crowded.stet has them all in one report, and test/sparse.stet times half a million short reports among them.
 
@@ -142,6 +153,7 @@ A forecast is proved right when it says "safe", but not when it says "broken" or
 - The violations that it gives are real and the earliest, and list the right competing jobs.
 - The cycle's length and counts are right, and each task really gets down to its fewest misses to spare.
 - A headroom isn't too low: the cost that stops it really is broken or unknown.
+- A scheduler is still light after calls at time 0 that record nothing, and its quick answers are quick. A light forecast lists no first violation.
 
 tests/futures.tests compares all of that with the model running on, from any starting point, and test/foresight.stet tries a million tasks and millions of rounds.
 

@@ -39,9 +39,19 @@ fn is_slow_drift_found() -> Bool {
   forecast.first_violations[0]?.job.number == deadline - 2 and forecast.cycle?.ticks == 6
 }
 
+// Each share rounds up to 999 billionths. No two periods are alike, so no round ever ends.
+fn is_light_crowd_safe() -> Bool {
+  promise = Promise { hits: 1, window: 1 }
+  plow = Scheduler.new(List.filled_by(count, id => Task.new(promise, 1_000_000_000 + id, 999)))
+  forecast = plow.forecast(max_time)
+  headroom = plow.headroom(0, max_time, 0)
+  forecast.verdict == :safe and forecast.cycle is none and headroom.cost == 999 + count
+}
+
 fn main() {
   if not are_turns_safe() { panic("tasks that take turns have the wrong forecast") }
   if not is_turn_full() { panic("tasks that take turns have the wrong headroom") }
   if not is_crowd_listed_once() { panic("a crowd has the wrong forecast") }
   if not is_slow_drift_found() { panic("a task that falls behind has the wrong forecast") }
+  if not is_light_crowd_safe() { panic("a light crowd has the wrong forecast or headroom") }
 }
