@@ -57,11 +57,15 @@ demo/main.stet drives a snowplow into a storm: `stet build demo/main.stet -o tmp
 
 ```stet
 match scheduler.forecast(1_000_000).verdict {
-  :safe => Console.print("no promise will ever be broken")
+  :safe => Console.print("no promise will ever be broken at these costs")
   :broken(earliest) => Console.print("a promise is broken at {earliest.outcome.time}")
   :unknown => Console.print("no violation and no cycle by the limit")
 }
 ```
+
+**Safe is for exactly these costs,** and not for jobs that finish early, so worst-case costs aren't enough. The demo's snowplow is safe with a cost of 16 for the radar. Lower the position report's cost from 8 to 7, and the radar's job 39 breaks its promise at 985. A [light](#light-loads) set does stay safe with lower costs.
+
+**A verdict or a headroom is for just this order of the tasks and these starts,** unless the set is light at the cost in question. The radar's headroom is 16, but it's 17 with the radar listed first, and 15 if the blade starts at 1. The snowplow is light with a radar of up to 8, so that much holds in any order and with any starts.
 
 A *round* is the least common multiple of the periods, or 1 with no tasks. Rounds are counted from the *base*, which is the present time or the latest start, whichever is later. The schedule has *repeated* when, at a round's end, every task stands as it did at the base or at one earlier round's end: it has the same window of outcomes, and its oldest open job is as far from its release, with as much work left. The same task must also be next to run, since an exact tie depends on which job had the last tick. The *cycle* is the shortest such gap. A forecast goes on past any violation, until it finds the cycle or reaches the limit.
 

@@ -52,9 +52,9 @@ test "no tasks are safe, with a cycle of one tick" {
   expect cycle(for_ever([])) == "1: [] sparing []"
 }
 
-fn snowplow() -> Scheduler {
-  Scheduler.new([task(4, 5, 20, 6), task(2, 3, 25, 4), task(3, 5, 40, 8), task(1, 4, 50, 8)])
-}
+const snowplow_tasks = [task(4, 5, 20, 6), task(2, 3, 25, 4), task(3, 5, 40, 8), task(1, 4, 50, 8)]
+
+fn snowplow() -> Scheduler { Scheduler.new(snowplow_tasks) }
 
 test "the snowplow is safe" {
   forecast = snowplow().forecast(max_time)
@@ -291,4 +291,22 @@ test "an argument that's out of range panics" {
   for (id, ceiling) in [(0, 0), (0, max_time + 1), (-1, 1), (4, 1)] {
     expect tasks.isolated(() => plow.headroom(id, ceiling, 0)) fails tasks.StopReport { .. }
   }
+}
+
+test "safe is for exactly these costs, and a lower one can break a promise" {
+  var plow = snowplow()
+  plow.set_cost(1, 16)
+  expect verdict(plow.forecast(max_time)) == "safe"
+  plow.set_cost(3, 7)
+  expect plow.forecast(max_time).verdict is :broken(first)
+    and describe(first.outcome) == "b39 at 985: -+-"
+}
+
+test "a headroom moves with the order and the starts, apart from its light costs" {
+  [a, b, c, d] = snowplow_tasks
+  reordered = Scheduler.new([b, a, c, d])
+  delayed = Scheduler.new([Task { ..a, start: 1 }, b, c, d])
+  expect reordered.headroom(0, 25, max_time).cost == 17
+  expect delayed.headroom(1, 25, max_time).cost == 15
+  expect reordered.headroom(0, 25, 0).cost == 8 and delayed.headroom(1, 25, 0).cost == 8
 }
