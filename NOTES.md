@@ -37,7 +37,7 @@ None.
 - The competing jobs are those that wanted the tick before the violation, most urgent first. That includes one that finished or was dropped at the same time, and not one that's released just then. A task competes with only its oldest job. For a run that ends with a hit, or a job that's dropped at its release or after being queued, those jobs may have had no part in the miss.
 - In a list of competing jobs, the one that had the last tick comes ahead of those that tie with it, even if it has just finished. Other ties are in the order of the tasks.
 - Outcomes at the same time come in the order of the tasks. If a cost is changed between two of them, the next is still the first task's that's due, which may now be an earlier task.
-- A new cost leaves alone a job that has already competed for the processor. Any other job gets it, even one that was about to be dropped.
+- A new cost leaves alone a job that has already competed for the processor. Any other job gets it, even one that was about to be dropped. But running to a time drops a too-long job that's released just then, so a cost that's lowered afterward is too late for it.
 - The clock never goes back. Running up to an earlier time doesn't move it, but still returns the outcomes that are already due.
 - A forecast is only about outcomes that are still to be recorded. It can be safe even though a promise was broken earlier, or is broken in a task's present window.
 - The schedule has repeated only if the same task is also next to run. Two rounds can end with every task standing alike and yet go on differently, because a different job had the last tick.

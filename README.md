@@ -41,7 +41,7 @@ spreader broke its promise at 16: +--
 | `run_until(until)` | Runs up to that time, and returns all the violations. |
 | `step(until)` | Returns one event at a time: `:ran(run)`, or `:settled(outcome)` for a hit or a miss. |
 | `competing_with(job)` | Lists the other jobs that wanted the last tick. Call it before the next `step`. |
-| `set_cost(task, cost)` | Changes how long a task's jobs take, apart from one that has already competed for the processor. |
+| `set_cost(task, cost)` | Changes how long a task's jobs take, apart from one that has already competed for the processor or been dropped. See [Changing a cost](#changing-a-cost). |
 | `history(task)`, `tally(task)` | Give a task's recent outcomes and misses to spare, and its totals. |
 | `forecast(limit)` | Says what will happen if no cost changes again. |
 | `headroom(task, ceiling, limit)` | Says how far a task's cost can grow and stay safe. |
@@ -51,6 +51,17 @@ A tick is any length that you like, and times go up to 2^60. A `History` also wo
 The policy is greedy. It may skip a job that has misses to spare even when there's time for every job, and under overload it may break a promise that some other schedule would keep. There's no overload if each task's cost, divided by the shorter of its period and its deadline, adds up to at most 1. That's for costs that don't change: a job that keeps its old cost can overload the processor for a while.
 
 demo/main.stet drives a snowplow into a storm: `stet build demo/main.stet -o tmp/demo && tmp/demo`.
+
+## Changing a cost
+**Running to a time drops a too-long job that's released just then,** before you can lower its cost. So to make just one job too long for its deadline, set the cost back *before* its task's next release. The demo's radar is task 1, with a period of 25:
+
+```stet
+var violations = scheduler.run_until(1000)
+scheduler.set_cost(1, 26)                // The job that's released at 1000 is too long.
+violations += scheduler.run_until(1024)  // This stops one tick before the next release.
+scheduler.set_cost(1, 4)
+```
+The radar can spare that one job. With 1025 in place of 1024, the next job is dropped too, and the promise is broken.
 
 ## Forecasts
 `forecast(limit)` runs a copy of the scheduler from just where it stands, so asking changes nothing. It looks no further than `run_until(limit)` would, and doesn't report an outcome that's already recorded.

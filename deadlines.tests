@@ -160,6 +160,23 @@ test "a new cost applies from the next job, and can make it hopeless" {
   expect plow.tally(0) == Tally { hits: 2, misses: 1, violations: 1 }
 }
 
+// The snowplow's radar is too long from time 1000, until the clock has been run to `end`.
+fn radar_burst(end: Time) -> List<Text> {
+  tasks = [task(4, 5, 20, 6), task(2, 3, 25, 4), task(3, 5, 40, 8), task(1, 4, 50, 8)]
+  var plow = Scheduler.new(tasks), violations = plow.run_until(1000)
+  plow.set_cost(1, 26)
+  violations += plow.run_until(end)
+  plow.set_cost(1, 4)
+  violations += plow.run_until(2000)
+  expect plow.tally(1).misses == if end < 1025 { 1 } else { 2 }
+  violations.map(report => "{broken_jobs([report])} {report.outcome.history}")
+}
+
+test "running to a time drops a too-long job that's released just then" {
+  expect radar_burst(1024).is_empty()
+  expect radar_burst(1025) == ["b41@1025 +--", "b42@1054 --+"]
+}
+
 test "the clock stops at each violation when they're taken one at a time" {
   var plow = Scheduler.new([task(1, 1, 10, 6), task(2, 3, 10, 5)])
   expect plow.next_violation(15) is none and plow.now == 15
