@@ -21,6 +21,7 @@ None.
 15. Where the caller stops the clock makes no difference to which job runs.
 16. A light scheduler, as README.md defines it, forecasts safe with any limit, and at once if no round ends by the limit. A headroom counts each cost that leaves it light as safe, without looking ahead.
 17. A light scheduler never breaks a promise, whatever the order and the starts, and whenever its costs are lowered.
+18. A program that says `must not panic` can be released with the package, whichever calls it makes.
 
 ## Other rules that a user would notice
 - A promise needs at least one hit, and its window is at most 64 jobs, since the history is one word.

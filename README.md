@@ -7,7 +7,7 @@ An overload scheduler for tasks that must meet some number of every few deadline
 - A forecast says whether the promises hold for ever, and a task's headroom says how far its cost can grow.
 
 ## Using it
-Add this folder to your program with `stet add DIR plow/deadlines`.
+Add this folder to your program with `stet add DIR plow/deadlines`. Your program may say `must not panic`. Its first release then takes longer, since it proves the package's calls again.
 
 ```stet
 import plow/deadlines { Promise, Scheduler, Task }
@@ -159,7 +159,7 @@ These hold however long the scheduler then runs, and by whichever calls, if no c
 - Nothing says that promises are kept whenever some schedule could keep them, and that isn't so.
 
 ## What's only tested
-That no promise is broken if there's no overload and no cost changes, where only rounding keeps the load from being light, that long jobs and idle time are crossed in a few steps, that tasks which aren't competing hardly slow a call down (test/bystanders.stet), how a history or a promise is printed, and the demo.
+That no promise is broken if there's no overload and no cost changes, where only rounding keeps the load from being light, that long jobs and idle time are crossed in a few steps, that tasks which aren't competing hardly slow a call down (test/bystanders.stet), that a program which says `must not panic` can be released with the package (test/release.sh), how a history or a promise is printed, and the demo.
 
 The proofs share the code's reading of the spec, so the scheduler is also compared with a model that goes tick by tick (tests/model.tests). That checks each call's answer and the state that it leaves, even for a caller who stops between two outcomes, changes a cost and goes on by another call. test/large.stet runs a million tasks, test/crowded.stet has them all in one report, and test/sparse.stet times half a million short reports among them.
 

@@ -2,6 +2,8 @@
 
 pub module
 
+// A program that says this too has to prove the package's guards again. It can't where they rest on
+// a `proved require`, so the helpers use a plain `require`. test/release.sh checks that.
 must not panic
 
 import ./history

@@ -211,7 +211,7 @@ fn Mark.new(scheduler: Scheduler) -> Mark {
 }
 
 fn Mark.is_repeated_by(self, later: Scheduler) -> Bool {
-  proved require later.slots.size == @standings.size
+  require later.slots.size == @standings.size
   claim if result { @matches(later.state()) }
 
   for id, slot in later.slots {
@@ -222,7 +222,7 @@ fn Mark.is_repeated_by(self, later: Scheduler) -> Bool {
 }
 
 fn Mark.tallies_until(self, later: Scheduler) -> List<Tally> {
-  proved require later.slots.size == @tallies.size
+  require later.slots.size == @tallies.size
 
   var tallies = List<Tally>()
   for id, slot in later.slots {

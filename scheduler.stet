@@ -261,7 +261,10 @@ fn Scheduler.next_due(self) -> Int {
 // A task whose job has finished or is hopeless.
 fn Scheduler.next_to_settle(self) -> Size? {
   claim if result is some(id) {
-    id < @slots.size and @slots[id].job.release <= @now and not is_open(@slots[id].job, @now)
+    id < @slots.size
+      and @slots[id].job.release <= @now
+      and not is_open(@slots[id].job, @now)
+      and every earlier in 0..id { is_open(@slots[earlier].job, @now) }
   } else {
     every slot in @slots { is_open(slot.job, @now) }
   }
@@ -274,7 +277,7 @@ fn Scheduler.next_to_settle(self) -> Size? {
 fn Scheduler.has_competition(self) -> Bool { @ranks.lowest() < keys.departure(max_time) }
 
 fn Scheduler.most_urgent(self) -> Size {
-  proved require @has_competition()
+  require @has_competition()
   claim result < @slots.size and @slots[result].stage != :waiting
   claim every slot in @slots {
     slot.stage == :waiting or @state().prefers(@slots[result], slot)
@@ -287,8 +290,8 @@ fn Scheduler.most_urgent(self) -> Size {
 fn is_exact_tie(a: Job, b: Job) -> Bool { a.deadline == b.deadline and a.spare == b.spare }
 
 fn Scheduler.admit(edit self, id: Size) {
-  proved require id < @slots.size and @slots[id].stage == :waiting
-  proved require @slots[id].job.release <= @now < @slots[id].job.hopeless_at()
+  require id < @slots.size and @slots[id].stage == :waiting
+  require @slots[id].job.release <= @now < @slots[id].job.hopeless_at()
   claim has_same_work(@slots, old @slots) and @now == old @now
   claim count_waiting(@slots) == count_waiting(old @slots) - 1 and @has_competition()
 
@@ -299,8 +302,8 @@ fn Scheduler.admit(edit self, id: Size) {
 }
 
 fn Scheduler.switch_to(edit self, id: Size) {
-  proved require id < @slots.size and @slots[id].stage == :ready
-  proved require every slot in @slots { slot.due_at(@now) > @now }
+  require id < @slots.size and @slots[id].stage == :ready
+  require @next_due() > @now
   claim has_same_work(@slots, old @slots) and @running == id and @next_due() > @now
   claim every at, slot in @slots {
     (slot.stage == :waiting) == ((old @slots)[at].stage == :waiting)
@@ -316,7 +319,7 @@ fn Scheduler.switch_to(edit self, id: Size) {
 }
 
 fn Scheduler.run(edit self, id: Size, end: Time) -> Run {
-  proved require @running == id and @now < end <= @next_due()
+  require @running == id and @now < end <= @next_due()
   claim all_have_competed(@state())
 
   run = Run { job: @slots[id].job, start: @now, end }
@@ -326,9 +329,9 @@ fn Scheduler.run(edit self, id: Size, end: Time) -> Run {
 }
 
 fn Scheduler.settle(edit self, id: Size) -> Outcome {
-  proved require id < @slots.size and @slots[id].job.release <= @now
-  proved require not is_open(@slots[id].job, @now)
-  claim none_has_competed((old self).state(), @state())
+  require @next_to_settle() == id
+  claim is_right_step((old self).state(), :settled(result), @state())
+  claim @events_left() < (old self).events_left()
 
   outcome = @slots[id].settle(@now)
   if @running == id { @running = none }

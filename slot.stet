@@ -26,7 +26,7 @@ pub fn Slot.new(id: Size, task: Task) -> Slot {
 }
 
 fn new_job(id: Size, task: Task, history: History, number: Int, release: Int) -> Job {
-  proved require 0 <= release <= 2 * max_time
+  require 0 <= release <= 2 * max_time
 
   deadline = release + task.deadline
   Job { task: id, number, release, deadline, remaining: task.cost, spare: history.spare() }
@@ -57,7 +57,8 @@ pub fn Slot.rank(self) -> i128 {
 
 // Records the outcome of a job that's finished or hopeless, and moves on to the next job.
 pub fn Slot.settle(edit self, now: Time) -> Outcome {
-  proved require @is_sound(now) and @job.release <= now
+  require @job.number <= @job.release <= now
+  require @tally.hits <= now and @tally.misses <= now and @tally.violations <= now
   claim result.job == old @job and result.time == now and @stage == :waiting
   claim @has_recorded(old self, result)
 

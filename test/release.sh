@@ -30,7 +30,8 @@ must not panic
 
 import plow/deadlines { History, Promise, Scheduler, Span, Task, Time }
 
-fn use_history(take history: History, age: Int) {
+fn use_history(recorded: History, age: Int) {
+  var history = copy recorded
   if 0 <= age < 64 { _ = history.was_hit(age) }
   history.record(age > 0)
   _ = (history.recent_hits(), history.is_broken(), history.spare())
