@@ -5,8 +5,8 @@
 // may fall due by each time to come, and shows that there's always time for it.
 import ./future { Future, is_consistent, never_breaks }
 import ./history { History, has_too_few_hits, hits_among }
-import ./jobs { JobTime, Outcome, Run, Span, Task }
-import ./rules { State, is_right_cost_change, is_right_step }
+import ./jobs { JobTime, Outcome, Run, Task }
+import ./rules { State, is_right_step }
 import ./slot { Slot }
 import ./traces { Change, leads_to }
 
@@ -86,18 +86,9 @@ spec fn is_quiet(slot: Slot, time: Int, horizon: JobTime) -> Bool {
     and (slot.job.spare > 0 or slot.job.deadline > horizon or slot.job.release >= time)
 }
 
-proof fn work_fits_share(slot: Slot, first: Slot, now: Int) {
-  require is_within(slot, first, now)
-
-  spec share = share_of(first.task)
-  claim 0 <= slot.job.remaining * billion <= work_of(slot, share) <= share * room_of(slot.task)
-}
-
 proof fn quiet_task_fits(slot: Slot, first: Slot, now: Int, time: Int, horizon: JobTime) {
   require is_within(slot, first, now) and is_quiet(slot, time, horizon) and time <= horizon
   claim demand_of(slot, share_of(first.task), horizon) <= share_of(first.task) * (horizon - time)
-
-  work_fits_share(slot, first, now)
 }
 
 // With no critical work left over from before, each task needs no more than its share of the time.
@@ -109,8 +100,6 @@ proof fn quiet_tasks_fit(start: State, state: State, time: Int, horizon: JobTime
   if count > 0 {
     quiet_tasks_fit(start, state, time, horizon, count - 1)
     quiet_task_fits(state.slots[count - 1], start.slots[count - 1], state.now, time, horizon)
-    prove load_of(start.slots[..count])
-      == load_of(start.slots[..count - 1]) + share_of(start.slots[count - 1].task)
   }
 }
 
@@ -165,10 +154,7 @@ proof fn demand_covers_job(start: State, state: State, id: Int, count: Int) {
   claim demand(start, state, job.deadline, count)
     >= if id < count and job.spare == 0 { job.remaining * billion } else { 0 }
 
-  if count > 0 {
-    demand_covers_job(start, state, id, count - 1)
-    work_fits_share(state.slots[count - 1], start.slots[count - 1], state.now)
-  }
+  if count > 0 { demand_covers_job(start, state, id, count - 1) }
 }
 
 // The processor idles only while nothing is released, so that takes no time that's needed.
@@ -178,25 +164,7 @@ proof fn idling_leaves_time(start: State, state: State, time: Int, horizon: JobT
   require every slot in state.slots { time <= max(state.now, slot.job.release) }
   claim demand(start, state, horizon, start.slots.size) <= (horizon - time) * billion
 
-  if time > state.now {
-    quiet_has_time(start, state, time, horizon)
-  } else {
-    prove has_time_by(start, state, horizon)
-  }
-}
-
-proof fn pause_leaves_time(start: State, before: State, after: State, horizon: JobTime) {
-  require load_of(start.slots) <= billion and is_on_course(start, before)
-  require is_right_step(before, none, after) and after.now <= horizon
-  claim has_time_by(start, after, horizon)
-
-  idling_leaves_time(start, before, after.now, horizon)
-  demand_falls(start, before, after, horizon, 0, 0, start.slots.size)
-}
-
-proof fn run_is_within(start: State, before: State, run: Run, after: State) {
-  require are_within(start, before) and is_right_step(before, :ran(run), after)
-  claim are_within(start, after)
+  if time > state.now { quiet_has_time(start, state, time, horizon) }
 }
 
 // Either the run is spent on critical work that's due by the horizon, or there was none to do.
@@ -208,19 +176,8 @@ proof fn run_leaves_time(start: State, before: State, run: Run, after: State, ho
   if run.job.spare == 0 and run.job.deadline <= horizon {
     idling_leaves_time(start, before, run.start, horizon)
     work = (run.end - run.start) * billion
-    prove has_fallen(start, before, after, horizon, run.job.task, work) by {
-      prove every id, slot in before.slots {
-        work_of(after.slots[id], share_of(start.slots[id].task))
-            + (if id == run.job.task { work } else { 0 })
-          <= work_of(slot, share_of(start.slots[id].task))
-      } by {
-        work_fits_share(slot, start.slots[id], before.now)
-      }
-    }
-
     demand_falls(start, before, after, horizon, run.job.task, work, start.slots.size)
   } else {
-    run_is_within(start, before, run, after)
     quiet_has_time(start, after, after.now, horizon)
   }
 }
@@ -240,11 +197,8 @@ proof fn next_job_was_counted(
   claim demand_of(slot, share_of(first.task), horizon)
     <= demand_of(earlier, share_of(first.task), horizon)
 
-  work_fits_share(earlier, first, now)
   share = share_of(first.task)
   prove work_of(slot, share) <= share * slot.task.period
-  prove share * (horizon - slot.job.deadline) + share * slot.task.period
-    == share * (horizon - earlier.job.deadline)
 }
 
 proof fn outcome_leaves_time(
@@ -293,27 +247,26 @@ proof fn promise_lasts(earlier: History, is_hit: Bool, later: History) {
   }
 }
 
-proof fn new_cost_leaves_time(
-  start: State,
-  before: State,
-  task: Size,
-  cost: Span,
-  after: State,
-  horizon: JobTime,
-) {
-  require is_on_course(start, before) and is_right_cost_change(before, task, cost, after)
-  require after.now <= horizon
-  claim has_time_by(start, after, horizon)
-
-  prove has_time_by(start, before, horizon)
-
-  demand_falls(start, before, after, horizon, 0, 0, start.slots.size)
-}
-
 // It sets no cost above the one that the task had at the start.
 pub spec fn raises_no_cost(start: State, change: Change) -> Bool {
   :new_cost(task, cost) = change.cause else return true
   task < start.slots.size and cost <= start.slots[task].task.cost
+}
+
+proof fn change_leaves_time(start: State, change: Change, horizon: JobTime) {
+  require load_of(start.slots) <= billion and is_on_course(start, change.before)
+  require change.keeps_rules() and change.after.now <= horizon
+  claim has_time_by(start, change.after, horizon)
+
+  Change { before, cause, after } = change
+  match cause {
+    :stepped(some(:ran(run))) => run_leaves_time(start, before, run, after, horizon)
+    :stepped(some(:settled(outcome))) => outcome_leaves_time(start, before, outcome, after, horizon)
+    :stepped(none) | :new_cost(_, _) => {
+      idling_leaves_time(start, before, after.now, horizon)
+      demand_falls(start, before, after, horizon, 0, 0, start.slots.size)
+    }
+  }
 }
 
 proof fn change_stays_on_course(start: State, change: Change) {
@@ -321,38 +274,14 @@ proof fn change_stays_on_course(start: State, change: Change) {
   require change.keeps_rules() and raises_no_cost(start, change)
   claim is_on_course(start, change.after)
 
-  Change { before, cause, after } = change
-  match cause {
-    :stepped(none) => {
-      prove every horizon: JobTime {
-        if horizon >= after.now { has_time_by(start, after, horizon) }
-      } by {
-        pause_leaves_time(start, before, after, horizon)
-      }
-    }
-    :stepped(some(:ran(run))) => {
-      run_is_within(start, before, run, after)
-      prove every horizon: JobTime {
-        if horizon >= after.now { has_time_by(start, after, horizon) }
-      } by {
-        run_leaves_time(start, before, run, after, horizon)
-      }
-    }
-    :stepped(some(:settled(outcome))) => {
-      outcome_is_within(start, before, outcome, after)
-      prove every horizon: JobTime {
-        if horizon >= after.now { has_time_by(start, after, horizon) }
-      } by {
-        outcome_leaves_time(start, before, outcome, after, horizon)
-      }
-    }
-    :new_cost(task, cost) => {
-      prove every horizon: JobTime {
-        if horizon >= after.now { has_time_by(start, after, horizon) }
-      } by {
-        new_cost_leaves_time(start, before, task, cost, after, horizon)
-      }
-    }
+  if change.outcome() is some(outcome) {
+    outcome_is_within(start, change.before, outcome, change.after)
+  }
+
+  prove every horizon: JobTime {
+    if horizon >= change.after.now { has_time_by(start, change.after, horizon) }
+  } by {
+    change_leaves_time(start, change, horizon)
   }
 }
 
@@ -361,7 +290,6 @@ proof fn starts_on_course(start: State) {
   claim is_on_course(start, start)
 
   prove every jobs in 0..=64 { hits_among(u64.max_value(), jobs) == jobs }
-  prove are_within(start, start)
   prove every horizon: JobTime {
     if horizon >= 0 { has_time_by(start, start, horizon) }
   } by {

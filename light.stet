@@ -24,7 +24,6 @@ fn Scheduler.unshared(self) -> i128? {
     invariant 0 <= left <= whole and left == billion - load_of(@slots[..id])
     invariant every earlier in @slots[..id] { earlier.is_new(earlier.task) }
 
-    prove (slot == Slot.new(id, slot.task)) == slot.is_new(slot.task)
     prove load_of(@slots) == load_of(@slots[..id]) + share_of(slot.task) + load_of(@slots[id + 1..])
     left -= share(slot.task)
     if left < 0 or slot != Slot.new(id, slot.task) { return none }
@@ -72,7 +71,6 @@ proof fn light_cost_is_safe(start: State, task: Size, cost: Span) {
 
   claim is_safe_with(start, task, cost)
 
-  prove share_of(Task { ..declared, cost }) <= billion - load_of(start.slots) + share_of(declared)
   prove every changed: State {
     if is_right_cost_change(start, task, cost, changed) { is_safe(changed) }
   } by {
