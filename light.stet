@@ -21,6 +21,7 @@ fn Scheduler.unshared(self) -> i128? {
 
   var left = whole
   for id, slot in @slots {
+    // The tasks so far are as if new, and this much is left after their shares.
     invariant 0 <= left <= whole and left == billion - load_of(@slots[..id])
     invariant every earlier in @slots[..id] { earlier.is_new(earlier.task) }
 
