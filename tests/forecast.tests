@@ -310,3 +310,86 @@ test "a headroom moves with the order and the starts, apart from its light costs
   expect delayed.headroom(1, 25, max_time).cost == 15
   expect reordered.headroom(0, 25, 0).cost == 8 and delayed.headroom(1, 25, 0).cost == 8
 }
+
+test "a headroom is for a cost that's set right now, and may be lower later" {
+  var plow = snowplow()
+  _ = plow.run_until(55)
+  expect room(plow.headroom(1, 25, max_time)) == "15, as 16 breaks b15 at 385: -+- against [a19 d7]"
+  plow.set_cost(1, 16)
+  expect plow.next_violation(max_time).map(report) == "b15 at 385: -+- against [a19 d7]"
+}
+
+test "a headroom says nothing about the costs between whole ticks" {
+  var plow = Scheduler.new(snowplow_tasks.map(coarse => {
+    Task.new(coarse.promise, coarse.period * 1000, coarse.cost * 1000)
+  }))
+
+  plow.set_cost(1, 15_001)
+  expect plow.next_violation(max_time).map(report) == "b12 at 310000: -+- against [a15 d6]"
+}
+
+test "a headroom doesn't cover raising two tasks' costs" {
+  var plow = snowplow()
+  expect plow.headroom(0, 20, max_time).cost == 16 and plow.headroom(1, 20, max_time).cost == 16
+  plow.set_cost(1, 16)
+  plow.set_cost(0, 7)
+  forecast = plow.forecast(max_time)
+  expect verdict(forecast) == "d3 at 195: ---- against [a9]"
+  expect first_violations(forecast).map(first => copy first.cut(':').0)
+    == ["a54 at 1094", "b59 at 1485", "none", "d3 at 195"]
+  expect forecast.cycle?.ticks == 200
+}
+
+test "a light load may still miss jobs" {
+  plow = Scheduler.new([task(1, 1, 100, 10), task(1, 64, 2, 1)])
+  expect verdict(plow.forecast(0)) == "safe" and verdict(plow.forecast(max_time)) == "safe"
+  expect cycle(plow.forecast(max_time)) == "100: [1/0/0 45/5/0] sparing [0, 58]"
+}
+
+test "at time 0, being light follows the present costs" {
+  var plow = snowplow()
+  plow.set_cost(1, 9)
+  expect verdict(plow.forecast(0)) == "unknown"
+
+  plow.set_cost(1, 8)
+  _ = plow.run_until(0)
+  expect verdict(plow.forecast(0)) == "safe"
+
+  plow.set_cost(1, 9)
+  plow.set_cost(3, 6)
+  expect verdict(plow.forecast(0)) == "safe"
+  expect room(plow.headroom(1, 25, 0)) == "9, as 10 is unknown"
+}
+
+test "a light load keeps its promises when costs are lowered and put back" {
+  var plow = snowplow()
+  plow.set_cost(1, 8)
+  expect verdict(plow.forecast(0)) == "safe"
+  expect plow.run_until(30).is_empty()
+  plow.set_cost(0, 1)
+  plow.set_cost(3, 3)
+  expect plow.run_until(70).is_empty()
+  plow.set_cost(0, 6)
+  plow.set_cost(3, 8)
+  expect plow.run_until(2000).is_empty()
+  expect List.filled_by(4, id => plow.tally(id).hits) == [100, 80, 50, 30]
+  expect List.filled_by(4, id => plow.tally(id).misses) == [0, 0, 0, 10]
+}
+
+test "a job that isn't too long outlasts its release, and gets a new cost" {
+  var plow = snowplow()
+  expect plow.run_until(1000).is_empty()
+  plow.set_cost(1, 25)
+  expect plow.run_until(1025).is_empty()
+  plow.set_cost(1, 4)
+  expect plow.run_until(2000).is_empty()
+  expect plow.tally(1) == Tally { hits: 79, misses: 1, violations: 0 }
+}
+
+test "a round that's too long for the clock leaves a load unknown once it isn't light" {
+  var plow = Scheduler.new([task(1, 1, 1 << 59, 1), task(1, 1, (1 << 59) - 1, 1)])
+  _ = plow.run_until(1)
+  forecast = plow.forecast(max_time)
+  expect verdict(forecast) == "unknown" and cycle(forecast) == "none"
+  expect first_violations(forecast) == ["none", "none"]
+}
