@@ -1,6 +1,6 @@
 // Simulates one processor that any job can be preempted from. Time jumps from each event to the
 // next, so the work depends on the number of jobs and not on the number of ticks.
-part forecast, headroom, light
+part forecast, headroom, light, mark, trial, proofs/trial
 
 import ./demand { billion, is_light_load, light_load_is_safe, load_of, share_of }
 import ./future {
