@@ -1,5 +1,5 @@
-// Says what will happen if no cost changes again, by running a copy of the scheduler until its
-// schedule repeats.
+// Says what will happen if no cost changes again. trial.stet runs a copy of the scheduler until its
+// schedule repeats, and light.stet recognizes a load that's safe without that.
 part of scheduler
 
 // A broken verdict has the earliest violation. A safe one says that there will never be any.
@@ -24,24 +24,29 @@ pub fn Scheduler.forecast(self, limit: Time) -> Forecast {
   claim result.is_true_of(@state())
   claim if is_light_load(@state()) { result.verdict is :safe }
 
-  if not @is_light() { return look_ahead(self, limit, :whole_forecast) }
-
-  // There's no violation to look for, so it only runs while it may still find the cycle.
-  var trial = Trial.new(self, :whole_forecast)
-  cycle = trial.find_cycle(limit)
-  Forecast { verdict: :safe, first_violations: trial.first_violations, cycle }
+  look_ahead(self, limit, :whole_forecast)
 }
 
+// Every verdict is decided here, for a forecast and for each cost that a headroom tries.
 fn look_ahead(take scheduler: Scheduler, limit: Time, goal: Goal) -> Forecast {
   claim result.is_true_of((old scheduler).state())
+  claim if is_light_load((old scheduler).state()) { result.verdict is :safe }
 
+  is_light = scheduler.is_light()
   var trial = Trial.new(scheduler, goal)
   cycle = trial.find_cycle(limit)
-  if cycle is none { trial.run_until(limit) }
 
-  verdict: Verdict = match trial.earliest {
-    some(violation) => :broken(violation)
-    none => if cycle is none { :unknown } else { :safe }
+  // A light load has no violation to look for, and a cycle has shown all that will ever happen.
+  if not is_light and cycle is none { trial.run_until(limit) }
+
+  verdict: Verdict = if is_light {
+    :safe
+  } else if trial.earliest is some(violation) {
+    :broken(violation)
+  } else if cycle is not none {
+    :safe
+  } else {
+    :unknown
   }
 
   Forecast { verdict, first_violations: trial.first_violations, cycle }

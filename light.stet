@@ -9,38 +9,43 @@ fn Scheduler.is_light(self) -> Bool {
   claim result == is_light_load(@state())
   claim if result { is_safe(@state()) } by { light_load_is_safe(@state()) }
 
-  @unshared() is not none
+  @is_as_new() and free_share(@slots) is not none
 }
 
-// What the tasks' shares leave of the processor, or none if the scheduler isn't light.
-fn Scheduler.unshared(self) -> i128? {
-  claim (result is not none) == is_light_load(@state())
-  claim if result is some(left) { left == billion - load_of(@slots) }
+// The clock is at 0 and no outcome is recorded, though costs may have been set.
+fn Scheduler.is_as_new(self) -> Bool {
+  claim result == (@now == 0 and every slot in @slots { slot.is_new(slot.task) })
 
-  if @now > 0 { return none }
+  @now == 0 and not @has_begun
+}
 
-  var left = whole
-  for id, slot in @slots {
-    // The tasks so far are as if new, and this much is left after their shares.
-    invariant 0 <= left <= whole and left == billion - load_of(@slots[..id])
-    invariant every earlier in @slots[..id] { earlier.is_new(earlier.task) }
+// What the tasks' shares leave of the processor, or none if they need more than all of it.
+fn free_share(slots: [Slot]) -> i128? {
+  claim (result is not none) == (load_of(slots) <= billion)
+  claim if result is some(free) { free == billion - load_of(slots) }
 
-    prove load_of(@slots) == load_of(@slots[..id]) + share_of(slot.task) + load_of(@slots[id + 1..])
-    left -= share(slot.task)
-    if left < 0 or slot != Slot.new(id, slot.task) { return none }
+  var free = whole
+  for id, slot in slots {
+    // This much is left after the shares of the tasks so far.
+    invariant 0 <= free <= whole and free == billion - load_of(slots[..id])
+
+    prove load_of(slots) == load_of(slots[..id]) + share_of(slot.task) + load_of(slots[id + 1..])
+    free -= share(slot.task)
+    if free < 0 { return none }
   }
 
-  left
+  free
 }
 
 // Rounded up, so that an overload is never taken to be light.
 fn share(task: Task) -> i128 {
   claim result == share_of(task)
 
-  (i128(task.cost) * whole - 1) / ticks_per_job(task) + 1
+  (i128(task.cost) * whole - 1) / ticks_allowed(task) + 1
 }
 
-fn ticks_per_job(task: Task) -> i128 { min(task.period, task.deadline) }
+// The ticks that each of the task's jobs has to fit its cost into.
+fn ticks_allowed(task: Task) -> i128 { min(task.period, task.deadline) }
 
 // The greatest cost for one task that leaves the scheduler light, or none if it isn't light now.
 fn Scheduler.greatest_light_cost(self, task: Size) -> Span? {
@@ -50,10 +55,12 @@ fn Scheduler.greatest_light_cost(self, task: Size) -> Span? {
       and every cost in 1..=greatest { is_safe_with(@state(), task, cost) }
   }
 
+  if not @is_as_new() { return none }
+
   declared = @slots[task].task
-  most = try @unshared() + share(declared)
+  most = try free_share(@slots) + share(declared)
   prove share(declared) <= most <= whole
-  greatest = Int(most * ticks_per_job(declared) / whole)
+  greatest = Int(most * ticks_allowed(declared) / whole)
   prove every cost in 1..=greatest { is_safe_with(@state(), task, cost) } by {
     light_cost_is_safe(@state(), task, cost)
   }

@@ -25,6 +25,9 @@ pub type Scheduler {
   timers: Tournament,  // The next thing that will happen to each task's job.
   running: Size?,      // The task that last had the processor, until its job is settled.
 
+  // Whether any job has competed or been settled. It saves `is_as_new` a visit to every task.
+  has_begun: Bool = false,
+
   // Every step and change of cost so far.
   trace: ProofOnly<List<Change>> = proof_only([]),
 }
@@ -37,6 +40,11 @@ pub type Scheduler {
   claim every id, slot in @slots { (slot.stage == :running) == (@running == id) }
   claim every id, slot in @slots { @timers.key(id) == slot.timer(@now) }
   claim every id, slot in @slots { @ranks.key(id) == slot.rank() }
+  claim if @has_begun {
+    any slot in @slots { slot.has_competed() or slot.job.number > 0 }
+  } else {
+    every slot in @slots { slot.is_new(slot.task) }
+  }
 
 pub fn Scheduler.new(tasks: [Task]) -> Scheduler {
   claim result.trace.is_empty()
@@ -295,6 +303,7 @@ fn Scheduler.admit(edit self, id: Size) {
   claim has_same_work(@slots, old @slots) and @now == old @now
   claim count_waiting(@slots) == count_waiting(old @slots) - 1 and @has_competition()
 
+  @has_begun = true
   edit slot = @slots[id]
   slot.stage = :ready
   @ranks.set(id, slot.rank())
@@ -333,6 +342,7 @@ fn Scheduler.settle(edit self, id: Size) -> Outcome {
   claim is_right_step((old self).state(), :settled(result), @state())
   claim @events_left() < (old self).events_left()
 
+  @has_begun = true
   outcome = @slots[id].settle(@now)
   if @running == id { @running = none }
   @ranks.set(id, @slots[id].rank())

@@ -27,7 +27,7 @@ type Trial {
 
 fn Trial.new(take scheduler: Scheduler, goal: Goal) -> Trial {
   first_violations = List<Outcome?>.filled(scheduler.task_count(), none)
-  fewest_spare: List<Spare> = scheduler.slots.map(slot => slot.history.spare())
+  fewest_spare: List<Spare> = scheduler.slots.map(slot => slot.job.spare)
   spec progress = Progress { start: scheduler.state(), moves: 0 }
   Trial { scheduler, goal, first_violations, fewest_spare, progress: proof_only(progress) }
 }
