@@ -44,7 +44,7 @@ spec fn place_of(slot: Slot, now: Time) -> Place {
     window: history.trimmed(),
     age: now - job.release,
     remaining: job.remaining,
-    is_favored: slot.is_favored(now),
+    is_favored: slot.is_open_job_favored(now),
   }
 }
 
@@ -133,7 +133,7 @@ pub spec fn is_consistent(state: State) -> Bool {
       and slot.job.spare == slot.history.spare()
       and slot.job.deadline == slot.job.release + slot.task.deadline
       and (slot.job.release <= state.now
-        or slot.job.remaining > 0 and not slot.is_favored(state.now))
+        or slot.job.remaining > 0 and not slot.is_open_job_favored(state.now))
   }
 }
 

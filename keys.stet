@@ -7,7 +7,8 @@ import ./tournament { absent }
 const task_limit: i128 = 1 << 56
 const word: i128 = 1 << 64
 
-// The job with the lowest key runs first. A favored job is ahead of those that tie with it exactly.
+// The order of the jobs, both for the processor and in a report. The lowest key is first. The job
+// that had the last tick is favored, which puts it ahead of those that tie with it exactly.
 pub fn priority(job: Job, is_favored: Bool) -> i128 {
   urgency = i128(job.spare) * word + i128(job.deadline) * 2 + i128(Int(not is_favored))
   urgency * task_limit + i128(job.task)

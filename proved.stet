@@ -117,7 +117,7 @@ spec fn leads_without_run(start: State, changes: [Change], end: State) -> Bool {
 }
 
 spec fn favors_only(state: State, favorite: Size) -> Bool {
-  every id, slot in state.slots { slot.is_favored(state.now) == (id == favorite) }
+  every id, slot in state.slots { slot.is_open_job_favored(state.now) == (id == favorite) }
 }
 
 proof fn favor_lasts(start: State, changes: [Change], end: State, id: Size) {

@@ -43,7 +43,7 @@ spec fn is_right_run(before: State, run: Run, after: State) -> Bool {
     and after.slots.size == before.slots.size
     and every id, slot in after.slots {
       slot.has_worked(before.slots[id], if id == job.task { end - start } else { 0 })
-        and slot.had_last_tick(end) == (id == job.task)
+        and slot.is_contender_favored(end) == (id == job.task)
     }
 
   before.may_idle_until(start)
@@ -102,8 +102,8 @@ pub spec fn none_has_competed(before: State, after: State) -> Bool {
     slot.has_competed() == (earlier.has_competed() and slot.job.number == earlier.job.number)
       and slot.contender(after.now)
         == if after.now == before.now { earlier.contender(before.now) } else { none }
-      and slot.had_last_tick(after.now)
-        == (after.now == before.now and earlier.had_last_tick(before.now))
+      and slot.is_contender_favored(after.now)
+        == (after.now == before.now and earlier.is_contender_favored(before.now))
   }
 }
 
@@ -122,20 +122,20 @@ pub spec fn State.lists_competitors(self, job: Job, listed: [Job]) -> Bool {
   is_in_order = every later in 0..listed.size {
     every earlier in 0..later {
       (a, b) = (listed[later], listed[earlier])
-      not goes_first(a, @gave_last_tick_to(a), b, @gave_last_tick_to(b))
+      not goes_first(a, @favors(a), b, @favors(b))
     }
   }
 
   has_only_those and has_them_all and is_in_order
 }
 
-spec fn State.gave_last_tick_to(self, contender: Job) -> Bool {
-  contender.task < @slots.size and @slots[contender.task].had_last_tick(@now)
+spec fn State.favors(self, contender: Job) -> Bool {
+  contender.task < @slots.size and @slots[contender.task].is_contender_favored(@now)
 }
 
 // Whether the first task's open job would get the next tick before the second's.
 pub spec fn State.prefers(self, a: Slot, b: Slot) -> Bool {
-  goes_first(a.job, a.is_favored(@now), b.job, b.is_favored(@now))
+  goes_first(a.job, a.is_open_job_favored(@now), b.job, b.is_open_job_favored(@now))
 }
 
 spec fn is_same_job(a: Job, b: Job) -> Bool { a.task == b.task and a.number == b.number }

@@ -14,7 +14,7 @@ import ./rules {
   State, all_have_competed, has_same_work, is_open, is_right_cost_change, is_right_step,
   none_has_competed,
 }
-import ./slot { Slot, Standing }
+import ./slot { Slot }
 import ./tournament { Tournament }
 import ./traces { Cause, Change, are_reports_of, leads_to, traces_join }
 
@@ -23,7 +23,7 @@ pub type Scheduler {
   slots: List<Slot>,
   ranks: Tournament,   // The priority of each task's competing job, or else when its last one left.
   timers: Tournament,  // The next thing that will happen to each task's job.
-  running: Size?,      // The task that last had the processor, until its job is settled.
+  running: Size?,      // The task whose open job had the last tick, and so is favored.
 
   // Whether any job has competed or been settled. It saves `is_as_new` a visit to every task.
   has_begun: Bool = false,
@@ -180,7 +180,7 @@ pub fn Scheduler.competing_with(self, job: Job) -> List<Job> {
   var others = @contenders()
   own = others.find_where(other => other.task == job.task and other.number == job.number)
   if own is some(at) { _ = others.swap_remove(at) }
-  others.sort_by(other => keys.priority(other, @slots[other.task].had_last_tick(@now)))
+  others.sort_by(other => keys.priority(other, @slots[other.task].is_contender_favored(@now)))
   others
 }
 
@@ -291,11 +291,12 @@ fn Scheduler.most_urgent(self) -> Size {
     slot.stage == :waiting or @state().prefers(@slots[result], slot)
   }
 
-  first = keys.task_of(@ranks.lowest())
-  if @running is some(id) and is_exact_tie(@slots[id].job, @slots[first].job) { id } else { first }
-}
+  lowest = @ranks.lowest()
 
-fn is_exact_tie(a: Job, b: Job) -> Bool { a.deadline == b.deadline and a.spare == b.spare }
+  // The ranks leave out the favor, so the one job that has it is compared again, with it.
+  if @running is some(id) and keys.priority(@slots[id].job, is_favored: true) < lowest { return id }
+  keys.task_of(lowest)
+}
 
 fn Scheduler.admit(edit self, id: Size) {
   require id < @slots.size and @slots[id].stage == :waiting

@@ -49,7 +49,8 @@ pub fn Slot.timer(self, now: Time) -> i128 {
 }
 
 // A task with a contender ranks before every task without one, so a report needn't visit the rest.
-// A rank leaves out the running job's favor, so that switching between jobs changes no rank.
+// A rank leaves out the favor, so that switching between jobs changes no rank, which would take
+// log n steps. `Scheduler.most_urgent` allows for that.
 pub fn Slot.rank(self) -> i128 {
   if @stage != :waiting { return keys.priority(@job, is_favored: false) }
   if @departed is some(departure) { keys.departure(departure.time) } else { absent }
@@ -81,35 +82,20 @@ pub fn Slot.contender(self, now: Time) -> Job? {
   if @departed is some(departure) and departure.time == now { departure.job } else { none }
 }
 
-// Whether its contender had the tick before `now`. Of the jobs that have just left the competition,
-// that's the one that finished.
-pub fn Slot.had_last_tick(self, now: Time) -> Bool {
+// Whether its contender had the tick before `now`, even if that job has just been settled. Of the
+// jobs that have just left the competition, that's the one that finished.
+pub fn Slot.is_contender_favored(self, now: Time) -> Bool {
   if @stage != :waiting { return @stage == :running }
   @contender(now) is some(job) and job.remaining == 0
-}
-
-// All that a task's future depends on, apart from its own settings and the other tasks.
-pub data Standing {
-  window: History,
-  age: Int,  // The ticks since its oldest open job's release, which is negative before then.
-  remaining: Time,
-  is_favored: Bool,  // That job had the last tick, so it wins an exact tie.
-}
-
-pub fn Slot.standing(self, now: Time) -> Standing {
-  Standing {
-    window: @history.trimmed(),
-    age: now - @job.release,
-    remaining: @job.remaining,
-    is_favored: @stage == :running,
-  }
 }
 
 // Whether the job has wanted any tick so far. The rules of a step say just when this changes.
 pub spec fn Slot.has_competed(self) -> Bool { @stage != :waiting }
 
-// Whether it's the open job that had the last tick, and not the task's job before it.
-pub spec fn Slot.is_favored(self, now: Time) -> Bool { @has_competed() and @had_last_tick(now) }
+// Whether its open job had that tick. A job that's been settled doesn't pass its favor on.
+pub spec fn Slot.is_open_job_favored(self, now: Time) -> Bool {
+  @has_competed() and @is_contender_favored(now)
+}
 
 pub spec fn Slot.is_sound(self, now: Int) -> Bool {
   @history.promise == @task.promise

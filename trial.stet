@@ -35,10 +35,9 @@ fn Trial.new(take scheduler: Scheduler, goal: Goal) -> Trial {
 // Runs until the schedule has repeated, the goal is met, or no more rounds end by the limit.
 //
 // This is Brent's method. A round's end is compared with just one mark, which moves on whenever the
-// time since the base has doubled. If the schedule has repeated by round j, then by round 3j
-// there's a mark that's inside the cycle and stays for all of it, so it's found by round 4j.
-// Two standings can differ just by a favor that decides nothing, but not a tick later, so that
-// still holds: the mark only has to come after the cycle's first moment.
+// time since the base has doubled. If the schedule has repeated by round j, the cycle is at most j
+// rounds long, and the standings of round j and later all come round again (see `Standing`). By
+// round 3j there's a mark on one of those, which stays for a whole cycle, so that's found by 4j.
 fn Trial.find_cycle(edit self, limit: Time) -> Cycle? {
   claim @progress.start == old @progress.start
   claim if result is some(cycle) { cycle.is_true_of(@progress.start, @first_violations) }

@@ -11,7 +11,7 @@ spec fn Trial.has_run_on_from(self, earlier: Trial) -> Bool {
 
 spec fn Mark.matches(self, state: State) -> Bool {
   state.slots.size == @standings.size
-    and every id, slot in state.slots { slot.standing(state.now) == @standings[id] }
+    and every id, slot in state.slots { standing_of(slot, state.now) == @standings[id] }
 }
 
 spec fn Mark.is_after(self, start: State, moves: Int) -> Bool {
