@@ -1,38 +1,7 @@
 import random
-
-fn task(hits: Int, window: Int, period: Int, cost: Int) -> Task {
-  Task.new(Promise { hits, window }, period, cost)
-}
-
-fn events(edit plow: Scheduler, until: Time) -> List<Event> {
-  var all = List<Event>()
-  while plow.step(until) is some(event) { all.push(event) }
-  all
-}
-
-// Who has the processor in each tick: a for the first task, b for the second, or a dot for nobody.
-// The clock is also stopped at each of `stops` on the way.
-fn timeline(tasks: [Task], until: Time, stops: [Time] = []) -> Text {
-  var plow = Scheduler.new(tasks), ticks = List.filled(until, u8('.'))
-  for stop in stops + [until] {
-    for event in events(edit plow, stop) {
-      if event is :ran(run) { ticks[run.start..run.end].fill("abcdef"[run.job.task]) }
-    }
-  }
-
-  ticks.utf8_lossy()
-}
-
-// Each outcome, as its task's letter, + for a hit or - for a miss, and its time.
-fn outcomes(tasks: [Task], until: Time) -> Text {
-  var plow = Scheduler.new(tasks), words = List<Text>()
-  for event in events(edit plow, until) {
-    :settled(outcome) = event else continue
-    mark = if outcome.is_hit() { "+" } else { "-" }
-    words.push("{Char("abcdef"[outcome.job.task])}{mark}{outcome.time}")
-  }
-
-  words.join(" ")
+import ./tests/examples {
+  broken_jobs, describe, events, outcomes, reports, snowplow, stopped_between_outcomes, task,
+  timeline,
 }
 
 test "a lone task runs at each release, and the processor rests between" {
@@ -111,17 +80,6 @@ test "the largest times don't overflow" {
   expect outcomes(tasks, max_time) == "b-1 a+{max_time}"
 }
 
-// Each violation, as its job, its time, the window of outcomes and the competing jobs.
-fn reports(tasks: [Task], until: Time) -> List<Text> {
-  var plow = Scheduler.new(tasks)
-  plow.run_until(until).map(violation => {
-    Outcome { job, time, history } = violation.outcome
-    "{label(job)} at {time}: {history} against [{violation.competing.map(label).join(" ")}]"
-  })
-}
-
-fn label(job: Job) -> Text { "{Char("abcdef"[job.task])}{job.number}" }
-
 test "misses that a promise allows aren't violations" {
   var plow = Scheduler.new([task(1, 2, 2, 2), task(1, 2, 2, 2)])
   expect plow.run_until(200).is_empty()
@@ -162,19 +120,18 @@ test "a new cost applies from the next job, and can make it hopeless" {
 
 // The snowplow's radar is too long from time 1000, until the clock has been run to `end`.
 fn radar_burst(end: Time) -> List<Text> {
-  tasks = [task(4, 5, 20, 6), task(2, 3, 25, 4), task(3, 5, 40, 8), task(1, 4, 50, 8)]
-  var plow = Scheduler.new(tasks), violations = plow.run_until(1000)
+  var plow = snowplow(), violations = plow.run_until(1000)
   plow.set_cost(1, 26)
   violations += plow.run_until(end)
   plow.set_cost(1, 4)
   violations += plow.run_until(2000)
   expect plow.tally(1).misses == if end < 1025 { 1 } else { 2 }
-  violations.map(report => "{broken_jobs([report])} {report.outcome.history}")
+  violations.map(violation => describe(violation.outcome))
 }
 
 test "running to a time drops a too-long job that's released just then" {
   expect radar_burst(1024).is_empty()
-  expect radar_burst(1025) == ["b41@1025 +--", "b42@1054 --+"]
+  expect radar_burst(1025) == ["b41 at 1025: +--", "b42 at 1054: --+"]
 }
 
 test "the clock stops at each violation when they're taken one at a time" {
@@ -182,18 +139,6 @@ test "the clock stops at each violation when they're taken one at a time" {
   expect plow.next_violation(15) is none and plow.now == 15
   expect plow.next_violation(100)?.outcome.time == 16 and plow.now == 16
   expect plow.next_violation(100)?.outcome.time == 26 and plow.now == 26
-}
-
-fn broken_jobs(violations: [Violation]) -> Text {
-  violations.map(violation => "{label(violation.outcome.job)}@{violation.outcome.time}").join(" ")
-}
-
-// Three jobs are due to be dropped at time 2. This has stopped after the first of them, b0.
-fn stopped_between_outcomes() -> Scheduler {
-  late = Task { ..task(1, 1, 2, 3), start: 2 }
-  var plow = Scheduler.new([task(1, 1, 2, 2), task(1, 1, 2, 1), task(1, 1, 2, 1), late])
-  expect plow.next_violation(9) is some(first) and broken_jobs([first]) == "b0@2"
-  plow
 }
 
 test "outcomes that are already due are returned, even by a run up to an earlier time" {

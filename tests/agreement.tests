@@ -1,6 +1,7 @@
 // Compares the scheduler with the model, tick for tick.
 import deadlines { Event, Job, Promise, Scheduler, Task }
 import random
+import ./examples { crowded_moment, task }
 import ./model { Model, Settled }
 
 // Each method makes its call on both, and compares the answers and the states that are left.
@@ -172,8 +173,7 @@ test "every pair of tiny tasks agrees with the model" {
 }
 
 test "a job that a new cost makes hopeless is reported with the last tick's jobs" {
-  task = Task.new(Promise { hits: 1, window: 1 }, 4, 2)
-  expect_agreement([task, task], [:pass(4), :set_cost(0, 5), :pass(0)])
+  expect_agreement(List.filled(2, task(1, 1, 4, 2)), [:pass(4), :set_cost(0, 5), :pass(0)])
 }
 
 // One call, which may leave outcomes still to come. Its ticks are counted from now, and may be
@@ -235,11 +235,7 @@ fn try_every_sequence(pair: Pair, calls: [Call], length: Int) {
 }
 
 test "any three calls agree with the model, between outcomes that come at the same time" {
-  // At time 2, the first task finishes a job and the other three each break a promise. Only the
-  // last of those jobs hasn't competed.
-  strict = Task.new(Promise { hits: 1, window: 1 }, 2, 2)
-  short = Task { ..strict, cost: 1 }
-  var pair = Pair.new([strict, short, short, Task { ..strict, cost: 3, start: 2 }])
+  var pair = Pair.new(crowded_moment())
   expect pair.next_violation(9) and pair.plow.now == 2
   expect List.filled_by(4, id => pair.plow.tally(id).violations) == [0, 1, 0, 0]
 

@@ -1,45 +1,11 @@
-// Worked examples of forecasts and headroom. The tasks are a, b, c and d, and b1 is b's job
-// number 1.
-import deadlines {
-  Forecast, Headroom, Job, Outcome, Promise, Scheduler, Tally, Task, Violation, max_time,
-}
+// Worked examples of forecasts and headroom.
+import deadlines { Scheduler, Tally, Task, max_time }
 import sim
 import tasks
-
-fn task(hits: Int, window: Int, period: Int, cost: Int) -> Task {
-  Task.new(Promise { hits, window }, period, cost)
+import ./examples {
+  cycle, describe, first_violations, for_ever, late_starter, report, room, snowplow, snowplow_tasks,
+  stopped_between_outcomes, task, verdict,
 }
-
-fn label(job: Job) -> Text { "{Char("abcd"[job.task])}{job.number}" }
-
-fn describe(outcome: Outcome) -> Text {
-  "{label(outcome.job)} at {outcome.time}: {outcome.history}"
-}
-
-fn report(violation: Violation) -> Text {
-  "{describe(violation.outcome)} against [{violation.competing.map(label).join(" ")}]"
-}
-
-fn verdict(forecast: Forecast) -> Text {
-  match forecast.verdict {
-    :broken(violation) => report(violation)
-    :safe => "safe"
-    :unknown => "unknown"
-  }
-}
-
-fn first_violations(forecast: Forecast) -> List<Text> {
-  forecast.first_violations.map(first => first.map(describe) else "none")
-}
-
-// The cycle's length, each task's hits/misses/violations in it, and its fewest misses to spare.
-fn cycle(forecast: Forecast) -> Text {
-  found = forecast.cycle else return "none"
-  counts = found.tallies.map(tally => "{tally.hits}/{tally.misses}/{tally.violations}")
-  "{found.ticks}: [{counts.join(" ")}] sparing {found.fewest_spare}"
-}
-
-fn for_ever(declared: [Task]) -> Forecast { Scheduler.new(declared).forecast(max_time) }
 
 test "two tasks that take turns are safe, with a cycle of two rounds" {
   forecast = for_ever([task(1, 2, 2, 2), task(1, 2, 2, 2)])
@@ -51,10 +17,6 @@ test "no tasks are safe, with a cycle of one tick" {
   expect verdict(for_ever([])) == "safe"
   expect cycle(for_ever([])) == "1: [] sparing []"
 }
-
-const snowplow_tasks = [task(4, 5, 20, 6), task(2, 3, 25, 4), task(3, 5, 40, 8), task(1, 4, 50, 8)]
-
-fn snowplow() -> Scheduler { Scheduler.new(snowplow_tasks) }
 
 test "the snowplow is safe" {
   forecast = snowplow().forecast(max_time)
@@ -93,18 +55,11 @@ test "the widest window hasn't repeated until its oldest outcome has" {
   expect cycle(forecast) == "1: [0/1/1] sparing [0]"
 }
 
-// b0 and c0 are both due to be dropped at time 2. This has stopped after the first of them.
-fn stopped_between_outcomes() -> Scheduler {
-  var plow = Scheduler.new([task(1, 1, 2, 2), task(1, 1, 2, 1), task(1, 1, 2, 1)])
-  expect plow.next_violation(9).map(report) == "b0 at 2: - against [a0 c0]"
-  plow
-}
-
 test "a limit in the past covers the outcomes that are due, and leaves them to be reported" {
   var plow = stopped_between_outcomes()
   forecast = plow.forecast(0)
   expect verdict(forecast) == "c0 at 2: - against [a0 b0]"
-  expect first_violations(forecast) == ["none", "none", "c0 at 2: -"]
+  expect first_violations(forecast) == ["none", "none", "c0 at 2: -", "d0 at 2: -"]
   expect cycle(forecast) == "none"
   expect plow.next_violation(9).map(report) == "c0 at 2: - against [a0 b0]"
 }
@@ -112,12 +67,8 @@ test "a limit in the past covers the outcomes that are due, and leaves them to b
 test "a forecast goes on past a violation, and doesn't repeat one that's recorded" {
   forecast = stopped_between_outcomes().forecast(max_time)
   expect verdict(forecast) == "c0 at 2: - against [a0 b0]"
-  expect first_violations(forecast) == ["none", "b1 at 4: -", "c0 at 2: -"]
-  expect cycle(forecast) == "2: [1/0/0 0/1/1 0/1/1] sparing [0, 0, 0]"
-}
-
-fn late_starter() -> Scheduler {
-  Scheduler.new([task(1, 1, 2, 2), Task { ..task(1, 1, 2, 1), start: 1000 }])
+  expect first_violations(forecast) == ["none", "b1 at 4: -", "c0 at 2: -", "d0 at 2: -"]
+  expect cycle(forecast) == "2: [1/0/0 0/1/1 0/1/1 0/1/1] sparing [0, 0, 0, 0]"
 }
 
 test "a violation is found at the limit, and not past it" {
@@ -212,15 +163,6 @@ test "a scheduler whose clock has moved isn't light, since a job may have an old
   plow.set_cost(0, 1)
   plow.set_cost(1, 9)
   expect verdict(plow.forecast(max_time)) == "b1 at 17: - against [a1]"
-}
-
-fn room(headroom: Headroom) -> Text {
-  cost = headroom.cost.map(greatest => "{greatest}") else "none"
-  match headroom.stopped_by {
-    :ceiling => "{cost}, by the ceiling"
-    :broken(next, violation) => "{cost}, as {next} breaks {report(violation)}"
-    :unknown(next) => "{cost}, as {next} is unknown"
-  }
 }
 
 fn radar_room(ceiling: Int) -> Text { room(snowplow().headroom(1, ceiling, max_time)) }
