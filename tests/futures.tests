@@ -1,9 +1,11 @@
 // Compares forecasts and headroom with what the tick-by-tick model shows when it really runs on.
 import deadlines {
-  Cycle, Forecast, Headroom, Outcome, Promise, Scheduler, Spare, Tally, Task, Verdict, max_time,
+  Cycle, Forecast, Headroom, Outcome, Promise, Spare, Tally, Task, Verdict, max_time,
 }
 import random
 import ./model { Model, Position }
+import ./pair { Pair }
+import ./random_tasks { nearly_full, short_round_task }
 
 // The schedule first repeats at the end of round `last`, when it stands as it did after `first`.
 data Repeat { first: Int, last: Int }
@@ -52,7 +54,8 @@ fn forecast_by_running(take model: Model, until: Int, cycle: Cycle?) -> Forecast
   Forecast { verdict, first_violations, cycle }
 }
 
-fn expect_true_forecasts(plow: Scheduler, model: Model, edit rng: random.Rng) {
+fn expect_true_forecasts(pair: Pair, edit rng: random.Rng) {
+  Pair { plow, model } = pair
   (base, round) = (model.base(), model.round())
   Repeat { first, last } = first_repeat(model)
   enough = base + 4 * last * round
@@ -75,49 +78,30 @@ fn expect_true_forecasts(plow: Scheduler, model: Model, edit rng: random.Rng) {
   }
 }
 
-// A round is at most 12 ticks. Some jobs last for several rounds, and some queue up.
-fn random_task(edit rng: random.Rng, longest_window: Int) -> Task {
-  window = 1 + rng.below(longest_window)
-  period = rng.choice([1, 2, 3, 4, 6, 12]) else panic("the list isn't empty")
-
-  Task {
-    promise: Promise { hits: 1 + rng.below(1 + rng.below(window)), window },
-    period,
-    cost: 1 + rng.below(if rng.below(4) == 0 { 8 } else { period / 2 + 1 }),
-    deadline: if rng.below(2) == 0 { period } else { 1 + rng.below(16) },
-    start: rng.below(2) * rng.below(30),
-  }
-}
-
-// Leaves both new, partway through a job, just after a change of cost or between two outcomes.
-fn random_start(tasks: [Task], edit rng: random.Rng) -> (Scheduler, Model) {
-  var plow = Scheduler.new(tasks), model = Model.new(tasks)
+// Leaves the pair new, partway through a job, just after a change of cost or between two outcomes.
+fn random_start(tasks: [Task], edit rng: random.Rng) -> Pair {
+  var pair = Pair.new(tasks)
   for _ in 0..rng.below(3) * rng.below(12) {
-    if rng.below(5) == 0 {
-      (id, cost) = (rng.below(tasks.size), 1 + rng.below(4))
-      plow.set_cost(id, cost)
-      model.set_cost(id, cost)
-    } else {
-      event = plow.step(plow.now + rng.below(4))
-      while model.now < plow.now { _ = model.tick() }
-      if event is some(:settled(outcome)) { expect model.settle_job()?.outcome == outcome }
-    }
+    pair.make_call(match rng.below(5) {
+      0 => :set_cost(rng.below(tasks.size), 1 + rng.below(4))
+      else => :run(:step, rng.below(4))
+    })
   }
 
-  (plow, model)
+  pair
 }
 
 test "a forecast from anywhere is what running on shows" (seed: u32) {
   var rng = random.new(seed)
-  tasks = List.filled_by(1 + rng.below(4), _ => random_task(edit rng, 5))
-  (plow, model) = random_start(tasks, edit rng)
-  expect_true_forecasts(plow, model, edit rng)
+  tasks = List.filled_by(1 + rng.below(4), _ => short_round_task(edit rng, 5))
+  pair = random_start(tasks, edit rng)
+  expect_true_forecasts(pair, edit rng)
 }
 
 test "a forecast with long windows is what running on shows" (seed: u32) {
   var rng = random.new(seed)
-  (plow, model) = random_start([random_task(edit rng, 64), random_task(edit rng, 3)], edit rng)
-  expect_true_forecasts(plow, model, edit rng)
+  pair = random_start([short_round_task(edit rng, 64), short_round_task(edit rng, 3)], edit rng)
+  expect_true_forecasts(pair, edit rng)
 }
 
 test "a forecast of jobs that last for many rounds is what running on shows" {
@@ -125,10 +109,10 @@ test "a forecast of jobs that last for many rounds is what running on shows" {
   for cost in 1..=9 {
     for deadline in 1..=20 {
       tasks = [Task { promise: Promise { hits: 1, window: 3 }, period: 1, cost, deadline }]
-      var plow = Scheduler.new(tasks), model = Model.new(tasks)
+      var pair = Pair.new(tasks)
       for now in 0..=cost {
-        expect plow.run_until(now) == model.run_until(now)
-        expect_true_forecasts(plow, model, edit rng)
+        pair.run_until(now)
+        expect_true_forecasts(pair, edit rng)
       }
     }
   }
@@ -150,10 +134,10 @@ test "the schedule hasn't repeated if a different job now wins a tie" {
       Task { promise: Promise { hits, window }, period, cost, deadline, start }
     })
 
-    var plow = Scheduler.new(tasks), model = Model.new(tasks)
+    var pair = Pair.new(tasks)
     for now in 0..30 {
-      expect plow.run_until(now) == model.run_until(now)
-      expect_true_forecasts(plow, model, edit rng)
+      pair.run_until(now)
+      expect_true_forecasts(pair, edit rng)
     }
   }
 }
@@ -176,8 +160,9 @@ fn headroom_by_running(model: Model, id: Size, ceiling: Int) -> Headroom {
 
 test "headroom from anywhere is what running on with each cost shows" (seed: u32) {
   var rng = random.new(seed)
-  tasks = List.filled_by(1 + rng.below(3), _ => random_task(edit rng, 5))
-  (plow, model) = random_start(tasks, edit rng)
+  tasks = List.filled_by(1 + rng.below(3), _ => short_round_task(edit rng, 5))
+  pair = random_start(tasks, edit rng)
+  Pair { plow, model } = pair
   for id in 0..tasks.size {
     ceiling = 1 + rng.below(12)
     expect plow.headroom(id, ceiling, max_time) == headroom_by_running(model, id, ceiling)
@@ -186,7 +171,8 @@ test "headroom from anywhere is what running on with each cost shows" (seed: u32
 
 test "with a short limit, headroom agrees with each cost's own forecast" (seed: u32) {
   var rng = random.new(seed)
-  (plow, model) = random_start([random_task(edit rng, 5), random_task(edit rng, 5)], edit rng)
+  pair = random_start([short_round_task(edit rng, 5), short_round_task(edit rng, 5)], edit rng)
+  Pair { plow, model } = pair
   limit = model.base() + rng.below(5 * model.round())
   verdicts = List.filled_by(20, extra => {
     var changed = copy plow
@@ -206,29 +192,18 @@ test "with a short limit, headroom agrees with each cost's own forecast" (seed: 
   }
 }
 
-// Between them the tasks take about the whole processor, so some sets are light and some just miss.
-fn nearly_full(edit rng: random.Rng, longest: Int) -> List<Task> {
-  count = 1 + rng.below(4)
-  List.filled_by(count, _ => {
-    (period, deadline) = (1 + rng.below(longest), 1 + rng.below(longest))
-    cost = max(1, min(period, deadline) / count - rng.below(2))
-    Task { ..random_task(edit rng, 5), period, cost, deadline }
-  })
-}
-
 test "with a limit of 0, just the light are safe, whatever was called at time 0" (seed: u32) {
   var rng = random.new(seed)
   tasks = nearly_full(edit rng, each(12, 1000, 4_000_000_000, max_time))
-  var plow = Scheduler.new(tasks), model = Model.new(tasks)
+  var pair = Pair.new(tasks)
   for _ in 0..6 {
-    expect plow.forecast(0) == forecast_by_running(model, 0, none)
+    expect pair.plow.forecast(0) == forecast_by_running(pair.model, 0, none)
     if rng.below(3) == 0 {
-      expect plow.run_until(0) == model.run_until(0)
+      pair.run_until(0)
     } else {
       id = rng.below(tasks.size)
       cost = 1 + rng.below(min(2 * tasks[id].cost, max_time))
-      plow.set_cost(id, cost)
-      model.set_cost(id, cost)
+      pair.set_cost(id, cost)
     }
   }
 }
@@ -242,15 +217,14 @@ test "with a limit of 0, a headroom ends at the last light cost, however far off
   var rng = random.new(seed)
   tasks = nearly_full(edit rng, each(12, 1000, 4_000_000_000, max_time - 1))
   id = rng.below(tasks.size)
-  var plow = Scheduler.new(tasks), model = Model.new(tasks)
-  plow.set_cost(id, 1)
-  model.set_cost(id, 1)
+  var pair = Pair.new(tasks)
+  pair.set_cost(id, 1)
 
-  last = plow.headroom(id, max_time, 0).cost
-  expect (last is not none) == model.is_light()
+  last = pair.plow.headroom(id, max_time, 0).cost
+  expect (last is not none) == pair.model.is_light()
   if last is some(cost) {
-    expect is_light_with(model, id, cost) and not is_light_with(model, id, cost + 1)
+    expect is_light_with(pair.model, id, cost) and not is_light_with(pair.model, id, cost + 1)
     ceiling = 1 + rng.below(cost)
-    expect plow.headroom(id, ceiling, 0) == Headroom { cost: ceiling, stopped_by: :ceiling }
+    expect pair.plow.headroom(id, ceiling, 0) == Headroom { cost: ceiling, stopped_by: :ceiling }
   }
 }
