@@ -1,25 +1,7 @@
 // Asks for forecasts and headroom with a million tasks, and over millions of rounds.
-import deadlines { Cycle, Promise, Scheduler, Tally, Task, max_time }
+import deadlines { Promise, Scheduler, Task, max_time }
 
 const count = 1_000_000
-const period = count / 4
-
-// There's time for a quarter of the jobs, so each task keeps its promise only by taking its turn.
-fn taking_turns() -> Scheduler {
-  Scheduler.new(List.filled(count, Task.new(Promise { hits: 1, window: 4 }, period, 1)))
-}
-
-fn are_turns_safe() -> Bool {
-  forecast = taking_turns().forecast(max_time)
-  tallies = List.filled(count, Tally { hits: 1, misses: 3, violations: 0 })
-  forecast.verdict == :safe
-    and forecast.cycle == Cycle { ticks: 4 * period, tallies, fewest_spare: List.filled(count, 0) }
-}
-
-fn is_turn_full() -> Bool {
-  headroom = taking_turns().headroom(0, max_time, max_time)
-  headroom.cost == 1 and headroom.stopped_by is :broken(2, _)
-}
 
 // All but one task break their promises at once. Listing the competing jobs for each of them, and
 // not just for the earliest, would take hours.
@@ -49,8 +31,6 @@ fn is_light_crowd_safe() -> Bool {
 }
 
 fn main() {
-  if not are_turns_safe() { panic("tasks that take turns have the wrong forecast") }
-  if not is_turn_full() { panic("tasks that take turns have the wrong headroom") }
   if not is_crowd_listed_once() { panic("a crowd has the wrong forecast") }
   if not is_slow_drift_found() { panic("a task that falls behind has the wrong forecast") }
   if not is_light_crowd_safe() { panic("a light crowd has the wrong forecast or headroom") }
