@@ -2,21 +2,21 @@
 // next, so the work depends on the number of jobs and not on the number of ticks.
 part forecast, headroom, light, mark, trial, proofs/trial
 
-import ./demand { billion, is_light_load, light_load_is_safe, load_of, share_of }
-import ./future {
+import ./proofs/demand { billion, is_light_load, light_load_is_safe, load_of, share_of }
+import ./proofs/future {
   Place, always_spares, fewest_spare_in, is_consistent, is_reached, moves_in_step, never_breaks,
   places_after, repeat_shows_all, repeats, step_makes_moves, violations_in,
 }
 import ./history { History, Spare, has_too_few_hits }
 import ./jobs { Event, Job, Outcome, Run, Span, Tally, Task, Time, Violation, max_time }
 import ./keys
-import ./rules {
+import ./proofs/rules {
   State, all_have_competed, has_same_work, is_open, is_right_cost_change, is_right_step,
   none_has_competed,
 }
 import ./slot { Slot }
 import ./tournament { Tournament }
-import ./traces { Cause, Change, are_reports_of, leads_to, traces_join }
+import ./proofs/traces { Cause, Change, are_reports_of, leads_to, traces_join }
 
 pub type Scheduler {
   pub readonly now: Time,

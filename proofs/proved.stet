@@ -1,11 +1,11 @@
 // Laws about several calls. This file is only here for its proofs, and users can't import it.
 import ./demand { billion, share_of }
 import ./future { Route, is_consistent, more_moves_take_longer, tick_is_move }
-import ./history { History, Promise, hits_among }
-import ./jobs { Job, Outcome, Run, Span, Task, Time }
+import ../history { History, Promise, hits_among }
+import ../jobs { Job, Outcome, Run, Span, Task, Time }
 import ./rules { State, is_open }
-import ./scheduler { Scheduler }
-import ./slot { Slot }
+import ../scheduler { Scheduler }
+import ../slot { Slot }
 import ./traces { Change, leads_to }
 
 // A task can miss as many jobs in a row as it's said to have to spare, and no more.

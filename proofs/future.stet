@@ -3,10 +3,10 @@
 // The rules let a step be of any length, and mention the clock. So this restates them as moves,
 // each one outcome or one tick, that depend only on how the tasks stand. Any run of steps makes the
 // same moves, so once the tasks stand as they did before, the moves in between come round for ever.
-import ./history { History, has_too_few_hits, window_follows_window }
-import ./jobs { Event, Outcome, Run, Task, Time }
+import ../history { History, has_too_few_hits, window_follows_window }
+import ../jobs { Event, Outcome, Run, Task, Time }
 import ./rules { State, is_right_step }
-import ./slot { Slot }
+import ../slot { Slot }
 import ./traces { Change, leads_to }
 
 // One way of running on, for any length of time and by any calls, with no change of cost.

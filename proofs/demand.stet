@@ -4,10 +4,10 @@
 // and those jobs run before all others, in order of deadline. So this counts the critical work that
 // may fall due by each time to come, and shows that there's always time for it.
 import ./future { Future, is_consistent, never_breaks }
-import ./history { History, has_too_few_hits, hits_among }
-import ./jobs { JobTime, Outcome, Run, Task }
+import ../history { History, has_too_few_hits, hits_among }
+import ../jobs { JobTime, Outcome, Run, Task }
 import ./rules { State, is_right_step }
-import ./slot { Slot }
+import ../slot { Slot }
 import ./traces { Change, leads_to }
 
 // Work is counted in billionths of a tick, so a share is the work that a task may ask for per tick.

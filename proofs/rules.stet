@@ -1,6 +1,6 @@
 // The scheduling rules, as what one step may do. Only proofs use this file.
-import ./jobs { Event, Job, Outcome, Run, Span, Time }
-import ./slot { Slot }
+import ../jobs { Event, Job, Outcome, Run, Span, Time }
+import ../slot { Slot }
 
 // All that the rules need to know of a scheduler. Its queues are only an index of this.
 pub spec data State { now: Time, slots: List<Slot> }
