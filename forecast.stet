@@ -59,10 +59,6 @@ spec fn Forecast.is_true_of(self, start: State) -> Bool {
     and (if @cycle is some(cycle) { cycle.is_true_of(start, @first_violations) })
 }
 
-spec fn is_safe(start: State) -> Bool {
-  every id in 0..start.slots.size { never_breaks(start, id) }
-}
-
 spec fn Cycle.is_true_of(self, start: State, first_violations: [Outcome?]) -> Bool {
   @fewest_spare.size == start.slots.size
     and (every id, fewest in @fewest_spare { always_spares(start, id, fewest) })

@@ -64,9 +64,3 @@ fn Scheduler.first_obstacle(self, task: Size, ceiling: Span, limit: Time) -> Obs
 
   :ceiling
 }
-
-spec fn is_safe_with(start: State, task: Size, cost: Span) -> Bool {
-  every changed: State {
-    if is_right_cost_change(start, task, cost, changed) { is_safe(changed) }
-  }
-}

@@ -1,4 +1,5 @@
-// Recognizes a load that's light enough to be safe without looking ahead. demand.stet shows why.
+// Recognizes a load that's light enough to be safe without looking ahead. proofs/demand.stet shows
+// why it's safe.
 part of scheduler
 
 // A share of the processor is counted in billionths.
@@ -66,24 +67,4 @@ fn Scheduler.greatest_light_cost(self, task: Size) -> Span? {
   }
 
   greatest
-}
-
-proof fn light_cost_is_safe(start: State, task: Size, cost: Span) {
-  require is_light_load(start) and is_consistent(start) and task < start.slots.size
-
-  spec declared = start.slots[task].task
-
-  require cost * billion
-    <= (billion - load_of(start.slots) + share_of(declared))
-      * min(declared.period, declared.deadline)
-
-  claim is_safe_with(start, task, cost)
-
-  prove every changed: State {
-    if is_right_cost_change(start, task, cost, changed) { is_safe(changed) }
-  } by {
-    prove load_of(changed.slots)
-      == load_of(start.slots) - share_of(declared) + share_of(changed.slots[task].task)
-    light_load_is_safe(changed)
-  }
 }

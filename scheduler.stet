@@ -2,20 +2,23 @@
 // next, so the work depends on the number of jobs and not on the number of ticks.
 part forecast, headroom, light, mark, trial, proofs/trial
 
-import ./proofs/demand { billion, is_light_load, light_load_is_safe, load_of, share_of }
-import ./proofs/future {
-  Place, always_spares, fewest_spare_in, is_consistent, is_reached, moves_in_step, never_breaks,
-  places_after, repeat_shows_all, repeats, step_makes_moves, violations_in,
-}
 import ./history { History, Spare, has_too_few_hits }
 import ./jobs { Event, Job, Outcome, Run, Span, Tally, Task, Time, Violation, max_time }
 import ./keys
-import ./proofs/rules {
-  State, all_have_competed, has_same_work, is_open, is_right_cost_change, is_right_step,
-  none_has_competed,
-}
 import ./slot { Slot }
 import ./tournament { Tournament }
+
+// Only the claims and their proofs use these.
+import ./proofs/demand {
+  billion, is_light_load, light_cost_is_safe, light_load_is_safe, load_of, share_of,
+}
+import ./proofs/future { always_spares, is_safe, is_safe_with, never_breaks }
+import ./proofs/moves {
+  Place, fewest_spare_in, is_consistent, is_reached, moves_in_step, places_after, step_makes_moves,
+  violations_in,
+}
+import ./proofs/repeats { repeat_shows_all }
+import ./proofs/rules { State, all_have_competed, has_same_work, is_open, is_right_step }
 import ./proofs/traces { Cause, Change, are_reports_of, leads_to, traces_join }
 
 pub type Scheduler {

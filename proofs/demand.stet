@@ -1,13 +1,14 @@
-// Why a light load never breaks a promise. Only proofs use this file.
+// Why a light load never breaks a promise.
 //
 // A job is critical if its task has no miss to spare. Only a critical job's miss breaks a promise,
 // and those jobs run before all others, in order of deadline. So this counts the critical work that
 // may fall due by each time to come, and shows that there's always time for it.
-import ./future { Future, is_consistent, never_breaks }
 import ../history { History, has_too_few_hits, hits_among }
-import ../jobs { JobTime, Outcome, Run, Task }
-import ./rules { State, is_right_step }
+import ../jobs { JobTime, Outcome, Run, Span, Task }
 import ../slot { Slot }
+import ./future { Future, is_safe, is_safe_with, never_breaks }
+import ./moves { is_consistent }
+import ./rules { State, is_right_cost_change, is_right_step }
 import ./traces { Change, leads_to }
 
 // Work is counted in billionths of a tick, so a share is the work that a task may ask for per tick.
@@ -332,5 +333,26 @@ pub proof fn light_load_is_safe(start: State) {
     }
   } by {
     light_load_keeps_promises(start, future.changes, future.end)
+  }
+}
+
+// It's safe for a task to take any cost that fits in its own share and what the others leave.
+pub proof fn light_cost_is_safe(start: State, task: Size, cost: Span) {
+  require is_light_load(start) and is_consistent(start) and task < start.slots.size
+
+  spec declared = start.slots[task].task
+
+  require cost * billion
+    <= (billion - load_of(start.slots) + share_of(declared))
+      * min(declared.period, declared.deadline)
+
+  claim is_safe_with(start, task, cost)
+
+  prove every changed: State {
+    if is_right_cost_change(start, task, cost, changed) { is_safe(changed) }
+  } by {
+    prove load_of(changed.slots)
+      == load_of(start.slots) - share_of(declared) + share_of(changed.slots[task].task)
+    light_load_is_safe(changed)
   }
 }

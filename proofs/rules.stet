@@ -1,4 +1,4 @@
-// The scheduling rules, as what one step may do. Only proofs use this file.
+// The scheduling rules, as what one step may do.
 import ../jobs { Event, Job, Outcome, Run, Span, Time }
 import ../slot { Slot }
 

@@ -1,5 +1,5 @@
 // A trace lists the changes that a scheduler has made, so that a claim can say that a long run is
-// made of steps that each kept the rules. Only proofs use this file, and no trace is ever stored.
+// made of steps that each kept the rules. No trace is ever stored.
 import ../history { has_too_few_hits }
 import ../jobs { Event, Outcome, Run, Span, Violation }
 import ./rules { State, is_right_cost_change, is_right_step }

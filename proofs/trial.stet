@@ -1,7 +1,7 @@
-// Ties a trial and its marks to the moves of future.stet, to show that a cycle is a real one.
+// Ties a trial and its marks to the moves of moves.stet, to show that a cycle is a real one.
 part of scheduler
 
-// Where a trial began, and how many of future.stet's moves it has made.
+// Where a trial began, and how many of moves.stet's moves it has made.
 spec data Progress { start: State, moves: Int }
 
 spec fn Trial.has_run_on_from(self, earlier: Trial) -> Bool {
