@@ -17,23 +17,8 @@ pub proof fn record_matches_jobs(
   claim end.slots.size == start.slots.size
   claim is_record_of(end.slots[id], task.promise, finishes(id, changes))
 
-  if changes.last() is some(last) {
-    earlier = changes[..changes.size - 1]
-    record_matches_jobs(start, earlier, last.before, id, task)
-    change_keeps_record(last, id, task.promise, finishes(id, earlier))
-  }
-}
-
-// No broken promise is hidden, and there's no false alarm: an outcome counts as a violation exactly
-// when too many of its task's latest jobs didn't finish.
-pub proof fn violations_match_jobs(
-  start: State,
-  changes: [Change],
-  end: State,
-  id: Size,
-  task: Task,
-) {
-  require id < start.slots.size and start.slots[id].is_new(task) and leads_to(start, changes, end)
+  // No broken promise is hidden, and there's no false alarm: an outcome counts as a violation
+  // exactly when too many of its task's latest jobs didn't finish.
   claim if changes.last() is some(last) and finish(id, last) is not none {
     last.breaks_promise() == has_too_many_misses(task.promise, finishes(id, changes))
   }
