@@ -2,7 +2,7 @@
 // next, so the work depends on the number of jobs and not on the number of ticks.
 part forecast, headroom, light, mark, trial, proofs/trial
 
-import ./history { History, Spare, has_too_few_hits }
+import ./history { History, Spare }
 import ./jobs { Event, Job, Outcome, Run, Span, Tally, Task, Time, Violation, max_time }
 import ./keys
 import ./slot { Slot }
@@ -111,12 +111,6 @@ pub fn Scheduler.run_until(edit self, until: Time) -> List<Violation> {
   claim @has_only_stepped_since(old self)
   claim are_reports_of(result, @changes_since(old self))
 
-  // Each report is of a window with too few hits, and there's one for each that `step` counted.
-  claim every violation in result { has_too_few_hits(violation.outcome.history) }
-  claim every id, slot in @slots {
-    reports_of(result, id) == slot.tally.violations - (old @slots)[id].tally.violations
-  }
-
   var violations = List<Violation>()
   while @next_violation(until) is some(violation) {
     decreases @events_left()
@@ -140,8 +134,7 @@ pub fn Scheduler.next_violation(edit self, until: Time) -> Violation? {
 
   // It stops right at the violation, before any other outcome.
   claim if result is some(violation) {
-    has_too_few_hits(violation.outcome.history)
-      and @trace.last() is some(last)
+    @trace.last() is some(last)
       and last.is_reported_by(violation)
       and violation.outcome.time == @now
   } else {
@@ -153,10 +146,6 @@ pub fn Scheduler.next_violation(edit self, until: Time) -> Violation? {
     if result is some(violation) { [violation] } else { [] },
     @changes_since(old self),
   )
-  claim every id, slot in @slots {
-    slot.tally.violations - (old @slots)[id].tally.violations
-      == Int(result is some(violation) and violation.outcome.job.task == id)
-  }
 
   while @step(until) is some(event) {
     decreases @events_left()
@@ -164,8 +153,6 @@ pub fn Scheduler.next_violation(edit self, until: Time) -> Violation? {
 
     // No promise has been broken so far.
     invariant are_reports_of([], @changes_since(old self))
-      and @slots.size == old @slots.size
-      and every id, slot in @slots { slot.tally.violations == (old @slots)[id].tally.violations }
 
     if event is :settled(outcome) and outcome.is_violation() {
       return Violation { outcome, competing: @competing_with(outcome.job) }
@@ -343,6 +330,8 @@ fn Scheduler.run(edit self, id: Size, end: Time) -> Run {
 
 fn Scheduler.settle(edit self, id: Size) -> Outcome {
   require @next_to_settle() == id
+
+  // `next_event` claims these too. Without this half done first, its proof takes a long search.
   claim is_right_step((old self).state(), :settled(result), @state())
   claim @events_left() < (old self).events_left()
 
@@ -405,8 +394,4 @@ spec fn count_waiting(slots: [Slot]) -> Int {
   claim result >= 0
 
   slots.count(slot => slot.stage == :waiting)
-}
-
-spec fn reports_of(violations: [Violation], task: Int) -> Int {
-  violations.count(violation => violation.outcome.job.task == task)
 }

@@ -59,7 +59,11 @@ pub fn Slot.rank(self) -> i128 {
 // Records the outcome of a job that's finished or hopeless, and moves on to the next job.
 pub fn Slot.settle(edit self, now: Time) -> Outcome {
   require @job.number <= @job.release <= now
+
+  // This shows that the counts can't overflow, as `must not panic` needs. It holds because a task
+  // releases at most one job in a tick.
   require @tally.hits <= now and @tally.misses <= now and @tally.violations <= now
+
   claim result.job == old @job and result.time == now and @stage == :waiting
   claim @has_recorded(old self, result)
 

@@ -1,9 +1,9 @@
 // A task's history, tally and violations match the jobs that really finished.
 import ../../history { Promise, hits_among }
-import ../../jobs { Task }
+import ../../jobs { Task, Violation }
 import ../rules { State }
 import ../../slot { Slot }
-import ../traces { Change, leads_to }
+import ../traces { Change, are_reports_of, leads_to }
 
 // However long the run, a task's word and tally agree with a plain list of which jobs finished.
 pub proof fn record_matches_jobs(
@@ -27,6 +27,27 @@ pub proof fn record_matches_jobs(
     earlier = changes[..changes.size - 1]
     record_matches_jobs(start, earlier, last.before, id, task)
     change_keeps_record(last, id, task.promise, finishes(id, earlier))
+  }
+}
+
+// A task gets one report for each violation that its tally gains. A forecast's claims are about the
+// tallies, so this is what makes "safe" mean that there will be no report.
+pub proof fn reports_match_tally(
+  start: State,
+  changes: [Change],
+  end: State,
+  id: Size,
+  reports: [Violation],
+) {
+  require id < start.slots.size and leads_to(start, changes, end)
+  require are_reports_of(reports, changes)
+  claim end.slots.size == start.slots.size
+  claim reports.count(report => report.outcome.job.task == id)
+    == end.slots[id].tally.violations - start.slots[id].tally.violations
+
+  if changes.last() is some(last) {
+    earlier = reports[..reports.size - Int(last.breaks_promise())]
+    reports_match_tally(start, changes[..changes.size - 1], last.before, id, earlier)
   }
 }
 
