@@ -1,5 +1,5 @@
 // A snowplow's computer, on a clear road and then in a storm. A tick is a millisecond.
-import deadlines { Job, Outcome, Promise, Scheduler, Tally, Task, Violation, max_time }
+import deadlines { Job, Outcome, Promise, Scheduler, Tally, Task, Violation }
 
 // Each duty must meet `hits` of any `window` deadlines.
 table Duty | hits: Int | window: Int | period: Int | cost: Int {
@@ -17,6 +17,10 @@ table Weather | radar_cost: Int | duration: Int {
   clearing    | 4               | 1000
 }
 
+// A forecast that finds no cycle runs all the way to its limit, so choose one that you can wait
+// for.
+const forecast_limit = 1_000_000
+
 fn Duty.task(self) -> Task {
   Task.new(Promise { hits: @hits, window: @window }, @period, @cost)
 }
@@ -33,7 +37,7 @@ fn print_violation(violation: Violation) {
 
 fn print_verdict(take plow: Scheduler, weather: Weather) {
   plow.set_cost(Int(Duty.radar), weather.radar_cost)
-  match plow.forecast(max_time).verdict {
+  match plow.forecast(forecast_limit).verdict {
     :safe => Console.print("{weather.name} for ever: safe")
     :unknown => Console.print("{weather.name} for ever: unknown")
     :broken(violation) => {
@@ -45,7 +49,7 @@ fn print_verdict(take plow: Scheduler, weather: Weather) {
 
 // No job that's longer than its period can finish, so that's the ceiling.
 fn print_headroom(plow: Scheduler, duty: Duty) {
-  headroom = plow.headroom(Int(duty), duty.period, max_time)
+  headroom = plow.headroom(Int(duty), duty.period, forecast_limit)
   room = headroom.cost.map(cost => "up to {cost} ms") else "none"
   Console.print("{duty.name}'s headroom: {room}")
   match headroom.stopped_by {
