@@ -1,176 +1,165 @@
 # deadlines
-An overload scheduler for tasks that must meet some number of every few deadlines, such as 3 of any 5. It simulates one processor, and keeps each task's recent hits and misses in one 64-bit word.
+This package simulates one overloaded processor, for tasks that may skip a deadline now and then but not too often. It schedules their jobs, reports each task that misses too many, and forecasts whether that will ever happen.
 
-- The task with the fewest misses to spare runs first, and preempts any other. A tie goes to the earlier deadline, then to the job that had the last tick, and then to the task that was listed first. So an exact tie never interrupts a job.
-- A job is dropped at the first moment that it can no longer finish. If it's queued behind an earlier job of its task, it waits for that one's outcome.
-- Each broken promise is reported with the jobs that were competing for the processor.
-- A forecast says whether the promises hold for ever, and a task's headroom says how far its cost can grow.
+A task releases a job once in each period, and the job needs the task's *cost* in ticks of the processor. A tick is any length of time that you like. The job is a *hit* if it finishes by its deadline. It's dropped as a *miss* at the first moment that it can no longer finish.
 
-## Using it
-Add this folder to your program with `stet add DIR plow/deadlines`. Your program may say `must not panic`. Its first release then takes longer, since it proves the package's calls again.
+Each task makes a *promise*, such as "3 of 5", which asks for at least 3 hits in any window of 5 consecutive jobs. A window with too few is a *violation*. A task's *misses to spare* are how many jobs in a row it could now miss and still keep its promise.
+
+The task with the fewest misses to spare runs first, and preempts any other. A tie goes to the earlier deadline, then to the job that had the last tick, and then to the task that's listed first.
+
+## Running tasks
+Add this folder to your program with `stet add DIR plow/deadlines`.
+
+The examples on this page all use a snowplow's computer, which has four tasks and a tick of one millisecond. Here a storm raises the radar's cost from 4 to 23.
 
 ```stet
 import plow/deadlines { Promise, Scheduler, Task }
 
-fn main() {
-  names = ["blade", "spreader"]
-  var scheduler = Scheduler.new([
-    Task.new(Promise { hits: 1, window: 1 }, period: 10, cost: 6),
-    Task.new(Promise { hits: 2, window: 3 }, period: 10, cost: 5),
-  ])
+const names = ["blade", "radar", "spreader", "position"]
+const radar = 1  // A task is known by its position in the list.
 
-  while scheduler.next_violation(20) is some(violation) {
+fn snowplow() -> Scheduler {
+  Scheduler.new([
+    Task.new(Promise { hits: 4, window: 5 }, period: 20, cost: 6),
+    Task.new(Promise { hits: 2, window: 3 }, period: 25, cost: 4),
+    Task.new(Promise { hits: 3, window: 5 }, period: 40, cost: 8),
+    Task.new(Promise { hits: 1, window: 4 }, period: 50, cost: 8),
+  ])
+}
+
+fn main() {
+  var plow = snowplow()
+  plow.set_cost(radar, 23)
+  while plow.next_violation(60) is some(violation) {
     last = violation.outcome
     Console.print("{names[last.job.task]} broke its promise at {last.time}: {last.history}")
     for job in violation.competing { Console.print("  against {names[job.task]}") }
   }
 }
 ```
-That prints the window of outcomes oldest first, with + for a hit and - for a miss:
+It prints the window oldest first, with + for a hit and - for a miss, and then the jobs that were competing for the processor:
 ```text
-spreader broke its promise at 16: +--
+radar broke its promise at 53: -+-
   against blade
+  against spreader
+  against position
 ```
 
 | Call | What it does |
 |-|-|
-| `Task.new(promise, period, cost)` | Declares a task whose jobs are each due at the next release. Its `deadline` and `start` can be set too, as in `Task { ..task, deadline: 4 }`. |
+| `Task.new(promise, period, cost)` | Declares a task that starts at 0, with each job due at the next release. To change that, write `Task { ..task, deadline: 4, start: 1 }`. |
 | `Promise.of(hits, window)` | Checks numbers from outside, and returns none unless 1 ≤ hits ≤ window ≤ 64. |
-| `Scheduler.new(tasks)` | Starts at time 0. A task is known by its position in the list. |
-| `next_violation(until)` | Runs until a promise is broken, or returns none at that time. Call it again to go on. |
+| `Scheduler.new(tasks)` | Makes a scheduler whose clock is at 0. |
+| `next_violation(until)` | Runs until a promise is broken, or returns none at that time. |
 | `run_until(until)` | Runs up to that time, and returns all the violations. |
-| `step(until)` | Returns one event at a time: `:ran(run)`, or `:settled(outcome)` for a hit or a miss. |
+| `step(until)` | Returns one event: `:ran(run)`, or `:settled(outcome)` for a hit or a miss. |
 | `competing_with(job)` | Lists the other jobs that wanted the last tick. Call it before the next `step`. |
-| `set_cost(task, cost)` | Changes how long a task's jobs take, apart from one that has already competed for the processor or been dropped. See [Changing a cost](#changing-a-cost). |
-| `history(task)`, `tally(task)` | Give a task's recent outcomes and misses to spare, and its totals. |
-| `forecast(limit)` | Says what will happen if no cost changes again. |
-| `headroom(task, ceiling, limit)` | Says how far a task's cost can grow and stay safe. |
+| `set_cost(task, cost)` | Changes how long a task's jobs take, apart from one that has already competed or been dropped. |
+| `history(task)`, `tally(task)` | Give a task's recent outcomes and its totals. A `History` also works by itself, with `record`, `spare` and `is_broken`. |
 
-A tick is any length that you like, and times go up to 2^60. A `History` also works by itself, with `record`, `spare` and `is_broken`, if you have a scheduler of your own.
+For a longer drive, run `stet build demo/main.stet -o tmp/demo && tmp/demo`.
 
-The policy is greedy. It may skip a job that has misses to spare even when there's time for every job, and under overload it may break a promise that some other schedule would keep. There's no overload if each task's cost, divided by the shorter of its period and its deadline, adds up to at most 1. That's for costs that don't change: a job that keeps its old cost can overload the processor for a while.
-
-demo/main.stet drives a snowplow into a storm: `stet build demo/main.stet -o tmp/demo && tmp/demo`.
-
-## Changing a cost
-**Running to a time drops a too-long job that's released just then,** before you can lower its cost. So to make just one job too long for its deadline, set the cost back *before* its task's next release. The demo's radar is task 1, with a period of 25:
+## Forecasts and headroom
+A *forecast* says what will happen if no cost changes again. A *headroom* says how far one task's cost can grow. Both run a copy of the scheduler up to a time limit at most, so asking changes nothing. Try this in place of the `main` above:
 
 ```stet
-var violations = scheduler.run_until(1000)
-scheduler.set_cost(1, 26)                // The job that's released at 1000 is too long.
-violations += scheduler.run_until(1024)  // This stops one tick before the next release.
-scheduler.set_cost(1, 4)
-```
-The radar can spare that one job. With 1025 in place of 1024, the next job is dropped too, and the promise is broken.
+fn main() {
+  plow = snowplow()
+  match plow.forecast(limit: 1_000_000).verdict {
+    :safe => Console.print("no promise will ever be broken")
+    :broken(earliest) => Console.print("a promise is broken at {earliest.outcome.time}")
+    :unknown => Console.print("the limit came too soon to tell")
+  }
 
-## Forecasts
-`forecast(limit)` runs a copy of the scheduler from just where it stands, so asking changes nothing. It looks no further than `run_until(limit)` would, and doesn't report an outcome that's already recorded.
-
-```stet
-match scheduler.forecast(1_000_000).verdict {
-  :safe => Console.print("no promise will ever be broken at these costs")
-  :broken(earliest) => Console.print("a promise is broken at {earliest.outcome.time}")
-  :unknown => Console.print("no violation and no cycle by the limit")
+  headroom = plow.headroom(radar, ceiling: 25, limit: 1_000_000)
+  if headroom.cost is some(cost) { Console.print("the radar's cost can grow to {cost}") }
 }
 ```
+```text
+no promise will ever be broken
+the radar's cost can grow to 16
+```
 
-**Safe is for exactly these costs,** and not for jobs that finish early, so worst-case costs aren't enough. The demo's snowplow is safe with a cost of 16 for the radar. Lower the position report's cost from 8 to 7, and the radar's job 39 breaks its promise at 985. A [light](#light-loads) set does stay safe with lower costs.
+The verdict is broken if a new violation comes by the limit. If none does, it's safe in these two cases, and is otherwise unknown.
 
-**A verdict or a headroom is for just this order of the tasks and these starts,** unless the set is light at the cost in question. The radar's headroom is 16, but it's 17 with the radar listed first, and 15 if the blade starts at 1. The snowplow is light with a radar of up to 8, so that much holds in any order and with any starts.
+- **The forecast finds a cycle.** A *round* is the least common multiple of the periods, or 1 with no tasks. Rounds are counted from the *base*, which is the later of the present time and the latest start. The schedule has *repeated* when a round ends just as an earlier one did, or as things stood at the base. Each task must have the same window, its oldest open job must be as far from its release with as much work left, and the same task must be next to run. The *cycle* is the shortest such gap. If the schedule has repeated by round j, any limit of at least the base plus 4j rounds finds it, and a greater limit takes no longer.
+- **The scheduler is light.** A task's *share* is its cost divided by the shorter of its period and its deadline, rounded up to a whole billionth. A scheduler is *light* if its clock is at 0, it has recorded no outcome, and its present shares add up to at most 1. It's safe with any limit, and says so at once if no round ends by the limit.
 
-A *round* is the least common multiple of the periods, or 1 with no tasks. Rounds are counted from the *base*, which is the present time or the latest start, whichever is later. The schedule has *repeated* when, at a round's end, every task stands as it did at the base or at one earlier round's end: it has the same window of outcomes, and its oldest open job is as far from its release, with as much work left. The same task must also be next to run, since an exact tie depends on which job had the last tick. The *cycle* is the shortest such gap. A forecast goes on past any violation, until it finds the cycle or reaches the limit.
-
-| Field | What it has |
-|-|-|
-| `verdict` | `:broken` with the earliest violation's whole report, or else `:safe` if the cycle was found or the scheduler is light, or else `:unknown`. |
-| `first_violations[task]` | The job, time and history of the task's first violation, if one was found. If the cycle was found too, or the verdict is safe, a task with none never breaks its promise. |
-| `cycle` | None unless it was found. |
-| `cycle.ticks` | Its length. |
-| `cycle.tallies[task]` | The task's hits, misses and violations in one cycle, once the schedule repeats. |
-| `cycle.fewest_spare[task]` | The fewest misses that the task will ever have to spare, counting the present moment. |
-
-**Which limit is enough.** If the schedule has repeated by round j, any limit of at least the base plus 4j rounds finds the cycle, and a greater limit takes no longer. A smaller one may or may not find it. The clock ends at 2^60 (`max_time`), so a round that's longer than 2^60 minus the base gives no cycle, and the verdict is broken or unknown unless the scheduler is light. A forecast that looks for a cycle and finds none handles the jobs up to the limit, so give one that you can wait for. The cycle can be very far off if the periods have few factors in common, and also in an overload with long windows or many tasks, even if the round is short.
-
-## Light loads
-A task's *share* is its cost divided by the shorter of its period and its deadline, rounded up to a whole billionth. A scheduler is *light* if its clock is at 0, it has recorded no outcome, and the shares at the present costs add up to at most 1.
-
-A light scheduler forecasts safe with any limit. If no round ends by the limit, it answers at once, with no cycle. Otherwise it still looks for the cycle, which can take long, so ask for `forecast(0)` if you only want to know that a light load is safe.
-
-**Any other scheduler is safe only once its cycle is found,** however little of the processor it uses. So ask before you run it: once the clock has moved or an outcome is recorded, the same tasks may be unknown. Rounding counts too. Three tasks that each take exactly a third aren't light.
-
-## Headroom
-`headroom(task, ceiling, limit)` forecasts each cost from the task's present one up to the ceiling, as if `set_cost` had just set it, and stops at the first that isn't safe. A higher cost may be safe again, which doesn't count. The costs that leave the scheduler light are counted as safe all at once, without looking ahead.
+A forecast goes on past any violation, until it finds the cycle or reaches the limit. A headroom forecasts each cost from the present one up to the ceiling, and stops at the first that isn't safe. It skips the costs that leave the scheduler light.
 
 | Field | What it has |
 |-|-|
-| `cost` | The last safe cost. It's none if the present cost isn't safe, or is over the ceiling. |
-| `stopped_by` | `:ceiling`, `:broken(cost, violation)` with that cost's earliest report, or `:unknown(cost)`. |
+| `forecast.first_violations[task]` | The task's first violation, if one was found. |
+| `forecast.cycle` | The cycle, if it was found. It has its length in `ticks`, each task's `tallies` for one cycle, and the `fewest_spare` that each has now or ever will. |
+| `headroom.cost` | The last safe cost. It's none if the present cost isn't safe, or is over the ceiling. |
+| `headroom.stopped_by` | `:ceiling`, `:broken(cost, violation)` or `:unknown(cost)`. |
 
-## Speed
-Time jumps from one event to the next, and each takes about log n steps for n tasks. On an overloaded processor, bench/main.stet measured about 60 ns a job with 4 tasks, 130 ns with 1,000 and 800 ns with a million, which took 330 MB.
-
-A report takes about log n steps for each job that it lists. It may list one for every task, and `run_until` keeps all of those lists, so use `next_violation` for a long overload. To skip making them, use `step`, and test each outcome with `is_violation()`.
-
-A forecast takes about one and a half times as long as running over the same time. Its memory depends on the number of tasks, and not on the time that it covers. Headroom makes a forecast for every cost that it tries beyond the light ones, so a longer tick is quicker, though it leaves out the costs in between. The demo's radar took 0.05 s with a tick of a microsecond, and a minute with a tick of a nanosecond.
-
-## What's proved
-These hold for any mix of `step`, `next_violation`, `run_until` and `set_cost`, wherever the caller stops. They're stated in rules.stet, traces.stet and proved.stet.
-
+## Limits
 **The schedule**
-- No released job has fewer misses to spare than the one that's running, or as few and an earlier deadline. An exact tie goes to the job that had the last tick, and not to its task's next job. The order of the tasks settles any other tie.
-- An unfinished job loses the processor only to one with fewer misses to spare, or with as few and an earlier deadline.
-- Where you stop the clock makes no difference to which job runs. If costs change on the way, that's only tested.
-- A job gets time only if it's been released and can still finish. It's dropped only if it can't, and at the first moment that it can't.
-- The processor is idle only while no released job is waiting.
-
-**The record**
-- A task's jobs are recorded once each and in order, and a job is a hit exactly when it got all of its time by its deadline. Of the outcomes that are due at one time, the first task's comes next.
-- After a run of any length, `history(task)` has that task's last 64 outcomes, and `tally(task)` counts all of its hits, misses and violations.
-- A task with n misses to spare keeps its promise through n more misses in a row, and not through n + 1. One whose promise is already broken has none.
-
-**The reports**
-- An outcome is a violation exactly when too many of the jobs in its window didn't finish.
-- `next_violation` and `run_until` return one report for each violation on their way, in order, and no others. Each has that outcome's job, time and history. `next_violation` stops right at the first.
-- Those reports, and `competing_with`, list just the other jobs that wanted the last tick, once each and most urgent first. The one that had that tick is ahead of those that tie with it, even if it has just finished, and other ties are in the order of the tasks.
+- The policy is greedy. It may skip a job that has misses to spare even when there's time for every job. Under overload, it may break a promise that another schedule would keep.
+- There's no overload if the shares, before rounding, add up to at most 1. But when costs change, a job that keeps its old cost can still overload the processor for a while.
+- A job that's queued behind its task's earlier job doesn't compete, and isn't dropped, until its turn. So its task can seem to have a miss to spare that's already lost.
+- The jobs before a task's first count as hits.
+- A job that's too long for its deadline is dropped at its release. Running to a time drops one that's released just then, before you can lower its cost. To lose just one radar job, set its cost to 26 at time 1000, and set it back by 1024. At 1025 the next job is dropped too, and the promise is broken.
+- Times and limits go from 0 to 2^60 (`max_time`), and periods, costs, deadlines and ceilings from 1 to 2^60. The age given to `was_hit` goes from 0 to 63. Any other number, or a task that isn't in the list, causes a panic.
 
 **Forecasts and headroom**
+- "Safe" is for exactly these costs, so worst-case costs aren't enough. The snowplow is safe with a radar of 16, but if the position's cost then falls to 7, the radar breaks its promise at 985.
+- An answer is for just this order of the tasks and these starts. The radar's headroom is 17 if it's listed first, and 15 if the blade starts at 1.
+- A headroom doesn't cover a lower cost, or one that's set later. The radar breaks its promise if 16 is set at time 55.
+- The three limits above don't apply to costs that leave the scheduler light. For the radar, those go up to 8.
+- A headroom never covers raising two tasks' costs. Nor does it show that every higher cost is unsafe.
+- A headroom covers only whole ticks. With a tick of a microsecond, the radar's is 15 ms, since 15.001 ms breaks its promise.
+- A scheduler that isn't light is safe only once its cycle is found, however little of the processor it uses. So ask before you run it. Rounding counts too, so three tasks that each take exactly a third aren't light.
+- A limit below the base plus 4j rounds may miss the cycle, and a round that would end after 2^60 gives none.
 
-These hold however long the scheduler then runs, and by whichever calls, if no cost changes (future.stet and demand.stet). They include the safe answers that come from being light.
+**Time and memory**
+- A forecast that finds no cycle handles every job up to its limit, so give one that you can wait for. The cycle can be very far off if the periods have few factors in common, or in an overload with long windows or many tasks, even if the round is short. A light scheduler looks for it too, so ask for `forecast(0)` if you only want its verdict.
+- A forecast takes about one and a half times as long as running does, and its memory depends only on the number of tasks. A headroom makes one for every cost that it tries. The radar's took 0.05 s with a tick of a microsecond, and a minute with a tick of a nanosecond.
+- `run_until` keeps every report, and each may list a job for every task. So use `next_violation` for an overload that's long or wide: with 5,000 tasks that promise 1 of 1, with a period of 100 and a cost of 1, `run_until(100)` took 1.1 GB. To make no reports at all, use `step` and each outcome's `is_violation()`.
+- Each event, and each job in a report, takes about log n steps for n tasks. bench/main.stet measured about 60 ns a job with 4 tasks, 130 ns with 1,000, and 800 ns with a million, which took 330 MB.
+- Your program may say `must not panic`, but its first release then takes longer, since it proves the package's calls again.
+
+## What's proved
+These hold for any mix of calls, and proofs/README.md says where to find them. A task's job here is its oldest that has no outcome.
+
+**The schedule**
+- The released job that runs is the first in the order at the top of this page, so an exact tie never interrupts a job. A task's next job doesn't inherit that favor.
+- Where you stop the clock makes no difference to which job runs, if no cost changes.
+- A job gets time only if it's been released and can still finish, and it's dropped at just the first moment that it can't. The processor is idle only while no released job is waiting.
+
+**The record and the reports**
+- A task's jobs are recorded once each and in order, and a job is a hit exactly when it got all of its time by its deadline. Of the outcomes that are due at one time, the first task's comes next.
+- A history has its task's last 64 outcomes, and a tally counts all of its hits, misses and violations.
+- A task with n misses to spare keeps its promise through n more misses in a row, and not through n + 1. One whose promise is already broken has none.
+- An outcome is a violation exactly when too many of the jobs in its window didn't finish. `next_violation` and `run_until` report each one on their way, in order, and no others, with its job, time and history. `next_violation` stops right at the first.
+- Those reports, and `competing_with`, list just the other jobs that wanted the last tick, once each and most urgent first. The job that had that tick is ahead of its ties, even if it has just finished, and other ties are in the order of the tasks.
+
+**Forecasts and headroom,** however long the scheduler then runs at the same costs
 - After a safe verdict, there's never a new violation.
 - If the cycle was found, a task with no first violation never has one, and no task ever has fewer misses to spare than the forecast says.
-- If you set a task's cost right now, to anything from its present cost up to its headroom, there's never a new violation.
-- A headroom is either the ceiling, or one less than the cost that's said to have stopped it.
+- If you set a task's cost right now, to anything from its present cost up to its headroom, there's never a new violation. A headroom is either the ceiling, or one less than the cost that's said to have stopped it.
 
 **Light loads**
 - A new scheduler whose shares add up to at most 1 forecasts safe, with any limit.
-- It never breaks a promise, whatever the order and the starts. That holds even if costs change at any time, so long as none goes above what it was at first.
+- It may miss jobs, but never breaks a promise, whatever the order and the starts. Its costs may change at any time, so long as none goes above what it was at first.
 
 **The calls**
 - `step`, `next_violation`, `run_until`, `forecast` and `headroom` always return, and `step` never allocates.
 - Once `run_until` returns, or `step` or `next_violation` returns none, the clock has reached `until` and no outcome is still due.
-- No call panics if there's enough memory, its task is in the list, its times and limits are from 0 to 2^60, its periods, costs, ceilings and deadlines are from 1 to 2^60, and the age given to `was_hit` is from 0 to 63.
-
-## Where the proofs stop
-- The rules about the schedule and the competing jobs are about each task's oldest job that has no outcome. A job that's queued behind it doesn't compete, and isn't dropped, until its turn. So its task can seem to have a miss to spare that's already lost.
-- The jobs before a task's first are taken to be hits.
-- Beyond the light costs, a headroom doesn't cover a cost that's set later or a lower cost. It never covers raising two tasks' costs. The demo's radar has a headroom of 16 ms at time 0, but breaks its promise if that cost is set at 55 ms.
-- A headroom covers only whole ticks. With a tick of a microsecond, that radar's is 15 ms, since 15.001 ms breaks its promise.
-- Nothing limits how long a call takes, or how much memory its reports need. The figures under Speed are only measured.
-- Nothing says that promises are kept whenever some schedule could keep them, and that isn't so.
+- No call panics if there's enough memory. Its arguments are checked at run time, against the ranges under Limits.
 
 ## What's only tested
-That no promise is broken if there's no overload and no cost changes, where only rounding keeps the load from being light, that long jobs and idle time are crossed in a few steps, that tasks which aren't competing hardly slow a call down (test/bystanders.stet), that a program which says `must not panic` can be released with the package (test/release.sh), how a history or a promise is printed, and the demo.
-
-The proofs share the code's reading of the spec, so the scheduler is also compared with a model that goes tick by tick (tests/model.tests). That checks each call's answer and the state that it leaves, even for a caller who stops between two outcomes, changes a cost and goes on by another call. test/large.stet runs a million tasks, test/crowded.stet has them all in one report, and test/sparse.stet times half a million short reports among them.
-
-A forecast is proved right when it says "safe", but not when it says "broken" or "unknown". These are only tested:
-- It finds the cycle when its limit is enough (see Forecasts), and looks no further than that limit.
-- The violations that it gives are real and the earliest, and list the right competing jobs.
+The proofs share the code's reading of the spec, so each call is also compared with a slow model that goes tick by tick. A forecast is proved right when it says "safe", but not when it says "broken" or "unknown". Only tests show these:
+- A forecast finds the cycle when its limit is enough, and looks no further than that limit.
+- Its violations are real and the earliest, and list the right competing jobs. A light forecast lists none.
 - The cycle's length and counts are right, and each task really gets down to its fewest misses to spare.
-- A headroom isn't too low: the cost that stops it really is broken or unknown.
-- A scheduler is still light after calls at time 0 that record nothing, and its quick answers are quick. A light forecast lists no first violation.
+- A headroom isn't too low, so the cost that stops it really is broken or unknown.
+- A scheduler is still light after calls at time 0 that record nothing.
+- No promise is broken at fixed costs where only rounding keeps the load from being light.
+- Where you stop the clock makes no difference when costs change on the way.
+- Light answers are quick, long jobs and idle time are crossed in a few steps, and tasks that aren't competing hardly slow a call down. No bound on time or memory is proved.
+- A program that says `must not panic` can be released with the package.
+- Histories, promises and the demo are printed correctly.
 
-tests/futures.tests compares all of that with the model running on, from any starting point, and test/foresight.stet tries a million tasks and millions of rounds.
-
-## What's checked at run time
-Arguments. A number outside its type's range, or a task that isn't in the list, is a panic.
+The worked examples and the model are in tests/. The scripts in test/ try a million tasks, millions of rounds and a caller's release. A .tests file at the top covers just the module beside it.
