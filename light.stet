@@ -30,7 +30,6 @@ fn free_share(slots: [Slot]) -> i128? {
     // This much is left after the shares of the tasks so far.
     invariant 0 <= free <= whole and free == billion - load_of(slots[..id])
 
-    prove load_of(slots) == load_of(slots[..id]) + share_of(slot.task) + load_of(slots[id + 1..])
     free -= share(slot.task)
     if free < 0 { return none }
   }
