@@ -96,7 +96,7 @@ pub fn Slot.is_contender_favored(self, now: Time) -> Bool {
 // Whether the job has wanted any tick so far. The rules of a step say just when this changes.
 pub spec fn Slot.has_competed(self) -> Bool { @stage != :waiting }
 
-// Whether its open job had that tick. A job that's been settled doesn't pass its favor on.
+// Whether its open job had the tick before `now`. A job that's settled doesn't pass its favor on.
 pub spec fn Slot.is_open_job_favored(self, now: Time) -> Bool {
   @has_competed() and @is_contender_favored(now)
 }

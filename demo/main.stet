@@ -17,8 +17,7 @@ table Weather | radar_cost: Int | duration: Int {
   clearing    | 4               | 1000
 }
 
-// A forecast that finds no cycle runs all the way to its limit, so choose one that you can wait
-// for.
+// A forecast that finds no cycle runs up to its limit, so choose one that you can wait for.
 const forecast_limit = 1_000_000
 
 fn Duty.task(self) -> Task {

@@ -1,7 +1,7 @@
 // What a caller can rely on from a forecast, stated by making the real calls.
 import ../../jobs { Task, Time }
-import ../demand { billion, share_of }
 import ../../scheduler { Scheduler }
+import ../demand { billion, share_of }
 
 // A task that's said never to break its promise doesn't, even far past the forecast's limit.
 pub fn is_forecast_borne_out(start: Scheduler, task: Size, limit: Time, until: Time) -> Bool {

@@ -1,8 +1,8 @@
 // A task's history, tally and violations match the jobs that really finished.
 import ../../history { Promise, hits_among }
 import ../../jobs { Task, Violation }
-import ../rules { State }
 import ../../slot { Slot }
+import ../rules { State }
 import ../traces { Change, are_reports_of, leads_to }
 
 // However long the run, a task's word and tally agree with a plain list of which jobs finished.
