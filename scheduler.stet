@@ -282,10 +282,14 @@ fn Scheduler.most_urgent(self) -> Size {
   }
 
   lowest = @ranks.lowest()
+  first = keys.task_of(lowest)
 
-  // The ranks leave out the favor, so the one job that has it is compared again, with it.
-  if @running is some(id) and keys.priority(@slots[id].job, is_favored: true) < lowest { return id }
-  keys.task_of(lowest)
+  // The ranks leave out the favor, so a job that has it and isn't first is compared again, with it.
+  if @running is some(id) and id != first {
+    if keys.priority(@slots[id].job, is_favored: true) < lowest { return id }
+  }
+
+  first
 }
 
 fn Scheduler.admit(edit self, id: Size) {
